@@ -40,28 +40,33 @@ pub fn Container.from(take self, min_screen: Px, rule: Rule) -> Container {
 
 // Returns the rule of the widest breakpoint that the screen reaches. In a tie, the later one wins.
 internal fn Container.rule_at(self, screen: Px) -> Rule {
-  claim if every breakpoint in @breakpoints { screen < breakpoint.min_screen } { result == @base }
-  claim every at, breakpoint in @breakpoints {
-    if is_in_force(@breakpoints, at, screen) { result == breakpoint.rule }
+  claim if every breakpoint in @breakpoints { screen < breakpoint.min_screen } {
+    result == @base
+  } else {
+    any at, breakpoint in @breakpoints {
+      is_in_force(@breakpoints, at, screen) and result == breakpoint.rule
+    }
   }
 
-  var widest = Breakpoint { min_screen: 0, rule: @base }
-  for done, breakpoint in @breakpoints {
-    invariant widest.min_screen <= screen
-    invariant widest == Breakpoint { min_screen: 0, rule: @base }
-      or @breakpoints[..done].has(widest)
-    invariant every at in 0..done {
-      if is_in_force(@breakpoints, at, screen) { widest == @breakpoints[at] }
+  var widest: Size? = none
+  for at, breakpoint in @breakpoints {
+    invariant match widest {
+      some(best) => is_in_force(@breakpoints[..at], best, screen)
+      none => every earlier in @breakpoints[..at] { screen < earlier.min_screen }
     }
 
-    if widest.min_screen <= breakpoint.min_screen <= screen { widest = breakpoint }
+    if screen < breakpoint.min_screen { continue }
+    if widest is some(best) and breakpoint.min_screen < @breakpoints[best].min_screen { continue }
+    widest = at
   }
 
-  widest.rule
+  if widest is some(best) { @breakpoints[best].rule } else { @base }
 }
 
 // A range of screen widths, which includes both ends.
 pub data Screens { min: Px = 320, max: Px = 3840 } where min <= max
+
+pub fn Screens.has(self, screen: Px) -> Bool { @min <= screen <= @max }
 
 // Returns the narrow end of `screens`, up to just before the layout's next breakpoint.
 pub fn before_next_breakpoint(layout: [Container], screens: Screens) -> Screens {
@@ -91,4 +96,42 @@ spec fn is_in_force(breakpoints: [Breakpoint], at: Int, screen: Px) -> Bool {
         or other.min_screen < chosen.min_screen
         or other.min_screen == chosen.min_screen and other_at <= at
     }
+}
+
+// The rest is never built. It's the layout's meaning, which the claims about widths refer to.
+
+// A fraction of hundredths of a pixel.
+pub spec data Exact { numerator: Int, denominator: Int }
+
+// The image's width on one screen, worked out from the outside in with no rounding.
+pub spec fn described_width(layout: [Container], screen: Px) -> Exact {
+  innermost = layout.last() else return Exact { numerator: screen.units, denominator: 1 }
+  content_width(innermost.rule_at(screen), described_width(layout[..layout.size - 1], screen))
+}
+
+pub spec fn content_width(rule: Rule, around: Exact) -> Exact {
+  outer = around.numerator
+  scale = around.denominator
+  numerator = match rule {
+    :fill => outer
+    :padding(side) => max(0, outer - 2 * side.units * scale)
+    :beside(other) => max(0, outer - other.units * scale)
+    :max_width(limit) => min(outer, limit.units * scale)
+    :min_width(limit) => max(outer, limit.units * scale)
+    :fixed(width) => width.units * scale
+    :columns(Columns { count, gap, span }) => {
+      // As in a CSS grid, the columns can shrink to nothing, but the gaps can't.
+      all_columns = max(0, outer - gap.units * scale * (count - 1))
+      covered_gaps = gap.units * (scale * count) * (span - 1)
+      return Exact { numerator: all_columns * span + covered_gaps, denominator: scale * count }
+    }
+  }
+
+  Exact { numerator, denominator: scale }
+}
+
+pub proof fn keeps_its_rule(container: Container, screens: Screens, screen: Px) {
+  claim if container.is_steady(screens) and screens.has(screen) {
+    container.rule_at(screen) == container.rule_at(screens.min)
+  }
 }

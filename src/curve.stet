@@ -1,0 +1,134 @@
+// Works out an image's exact width, as a function of the screen's, between two breakpoints.
+//
+// Every rule shifts, scales or limits a width. So however many are nested, the result is one rising
+// line that's held between a floor and a ceiling.
+
+import big { Integer }
+import ./layout {
+  Container, Exact, Px, Rule, Screens, content_width, described_width, keeps_its_rule,
+}
+
+// The width is clamp(slope * screen + offset, low, high) / denominator, in hundredths of a pixel.
+// The numbers are big, since each grid multiplies them by its count of columns.
+pub data Curve {
+  slope: Integer,
+  offset: Integer,
+  low: Integer,
+  high: Integer,
+  denominator: Integer,
+}
+
+pub spec fn Curve.is_valid(self) -> Bool {
+  0 < @slope.value() and 0 < @denominator.value() and 0 <= @low.value() <= @high.value()
+}
+
+pub spec fn Curve.at(self, screen: Px) -> Exact {
+  line = @slope.value() * screen.units + @offset.value()
+  Exact {
+    numerator: max(@low.value(), min(line, @high.value())),
+    denominator: @denominator.value(),
+  }
+}
+
+pub fn Curve.new(layout: [Container], screens: Screens) -> Curve {
+  proved require every container in layout { container.is_steady(screens) }
+  claim result.is_valid()
+  claim every screen: Px {
+    if screens.has(screen) { result.at(screen) == described_width(layout, screen) }
+  }
+
+  var curve = Curve {
+    slope: Integer.from_int(1),
+    offset: Integer.from_int(0),
+    low: Integer.from_int(screens.min.units),
+    high: Integer.from_int(screens.max.units),
+    denominator: Integer.from_int(1),
+  }
+
+  for depth, container in layout {
+    invariant curve.is_valid()
+    invariant every screen: Px {
+      if screens.has(screen) { curve.at(screen) == described_width(layout[..depth], screen) }
+    }
+
+    prove every screen: Px {
+      if screens.has(screen) { container.rule_at(screen) == container.rule_at(screens.min) }
+    } by {
+      keeps_its_rule(container, screens, screen)
+    }
+
+    curve.apply(container.rule_at(screens.min))
+  }
+
+  curve
+}
+
+fn Curve.apply(edit self, rule: Rule) {
+  proved require @is_valid()
+  claim @is_valid()
+  claim every screen: Px { @at(screen) == content_width(rule, (old self).at(screen)) }
+
+  match rule {
+    :fill => {}
+    :padding(side) => @narrow_by(@numerator_of(side).mul_int(2))
+    :beside(other) => @narrow_by(@numerator_of(other))
+    :max_width(limit) => @lower_to(@numerator_of(limit))
+    :min_width(limit) => @raise_to(@numerator_of(limit))
+    :fixed(width) => {
+      @low = @numerator_of(width)
+      @high = @low
+    }
+    :columns(grid) => {
+      @narrow_by(@numerator_of(grid.gap).mul_int(grid.count - 1))
+      @scale(grid.span, grid.count)
+      @widen_by(@numerator_of(grid.gap).mul_int(grid.span - 1))
+    }
+  }
+}
+
+fn Curve.numerator_of(self, length: Px) -> Integer { @denominator.mul_int(length.units) }
+
+fn Curve.widen_by(edit self, amount: Integer) {
+  claim every screen: Px {
+    @at(screen).numerator == (old self).at(screen).numerator + amount.value()
+  }
+
+  @offset = @offset.add(amount)
+  @low = @low.add(amount)
+  @high = @high.add(amount)
+}
+
+fn Curve.narrow_by(edit self, amount: Integer) {
+  proved require @is_valid()
+  claim @is_valid() and @denominator == old @denominator
+  claim every screen: Px {
+    @at(screen).numerator == max(0, (old self).at(screen).numerator - amount.value())
+  }
+
+  @widen_by(amount.neg())
+  @raise_to(Integer.from_int(0))
+}
+
+fn Curve.raise_to(edit self, floor: Integer) {
+  if @low.compare(floor) < 0 { @low = floor }
+  if @high.compare(floor) < 0 { @high = floor }
+}
+
+fn Curve.lower_to(edit self, ceiling: Integer) {
+  if @low.compare(ceiling) > 0 { @low = ceiling }
+  if @high.compare(ceiling) > 0 { @high = ceiling }
+}
+
+fn Curve.scale(edit self, part: Int, whole: Int) {
+  proved require @is_valid(), 1 <= part <= whole
+  claim @is_valid() and @denominator.value() == (old @denominator).value() * whole
+  claim every screen: Px {
+    @at(screen).numerator == (old self).at(screen).numerator * part
+  }
+
+  @slope = @slope.mul_int(part)
+  @offset = @offset.mul_int(part)
+  @low = @low.mul_int(part)
+  @high = @high.mul_int(part)
+  @denominator = @denominator.mul_int(whole)
+}
