@@ -5,8 +5,9 @@
 
 import big { Integer }
 import ./layout {
-  Container, Exact, Px, Rule, Screens, content_width, described_width, keeps_its_rule,
+  Container, Exact, Pixels, Px, Rule, Screens, content_width, described_width, keeps_its_rule,
 }
+import ./length { Length, Vw, whole_screen }
 
 // The width is clamp(slope * screen + offset, low, high) / denominator, in hundredths of a pixel.
 // The numbers are big, since each grid multiplies them by its count of columns.
@@ -22,10 +23,11 @@ pub spec fn Curve.is_valid(self) -> Bool {
   0 < @slope.value() and 0 < @denominator.value() and 0 <= @low.value() <= @high.value()
 }
 
+spec fn Curve.line(self, screen: Px) -> Int { @slope.value() * screen.units + @offset.value() }
+
 pub spec fn Curve.at(self, screen: Px) -> Exact {
-  line = @slope.value() * screen.units + @offset.value()
   Exact {
-    numerator: max(@low.value(), min(line, @high.value())),
+    numerator: max(@low.value(), min(@line(screen), @high.value())),
     denominator: @denominator.value(),
   }
 }
@@ -131,4 +133,68 @@ fn Curve.scale(edit self, part: Int, whole: Int) {
   @low = @low.mul_int(part)
   @high = @high.mul_int(part)
   @denominator = @denominator.mul_int(whole)
+}
+
+// Some screens, and one length that gives the image's width on all of them.
+pub data Range { screens: Screens, width: Length }
+
+// Returns the narrow end of `screens`, up to where the curve first bends.
+pub fn Curve.first_range(self, screens: Screens) -> Range {
+  proved require @is_valid()
+  claim result.screens.min == screens.min and result.screens.max <= screens.max
+  claim every screen: Px {
+    if result.screens.has(screen) { result.width.is_within_a_pixel(screen, @at(screen)) }
+  }
+
+  start = @line_at(screens.min)
+  if @low.compare(@high) == 0 or start.compare(@high) >= 0 {
+    Range { screens, width: @flat_length(@high) }
+  } else if start.compare(@low) < 0 {
+    Range { screens: @until_line_reaches(@low, screens), width: @flat_length(@low) }
+  } else {
+    Range { screens: @until_line_reaches(@high, screens), width: @line_length() }
+  }
+}
+
+fn Curve.line_at(self, screen: Px) -> Integer { @slope.mul_int(screen.units).add(@offset) }
+
+fn Curve.until_line_reaches(self, level: Integer, screens: Screens) -> Screens {
+  proved require @is_valid(), @line(screens.min) < level.value()
+  claim result.min == screens.min and result.max <= screens.max
+  claim every screen: Px {
+    if result.has(screen) { @line(screens.min) <= @line(screen) <= level.value() }
+  }
+
+  if @line_at(screens.max).compare(level) <= 0 { return screens }
+  crossing = quotient(level.sub(@offset), @slope, :ceiling)
+  Screens { min: screens.min, max: Pixels.units(crossing - 1) }
+}
+
+fn Curve.flat_length(self, level: Integer) -> Length {
+  proved require @is_valid()
+  claim every screen: Px { result.is_within_a_pixel(screen, @fraction(level.value())) }
+
+  Length { px: Pixels.units(quotient(level, @denominator, :half_up)) }
+}
+
+fn Curve.line_length(self) -> Length {
+  proved require @is_valid()
+  claim every screen: Px { result.is_within_a_pixel(screen, @fraction(@line(screen))) }
+
+  Length {
+    vw: Vw.units(quotient(@slope.mul_int(whole_screen), @denominator, :half_up)),
+    px: Pixels.units(quotient(@offset, @denominator, :half_up)),
+  }
+}
+
+spec fn Curve.fraction(self, numerator: Int) -> Exact {
+  Exact { numerator, denominator: @denominator.value() }
+}
+
+fn quotient(dividend: Integer, divisor: Integer, rounding: Round) -> Int {
+  proved require divisor.value() > 0
+  claim big.is_rounded_quotient(result, dividend.value(), divisor.value(), rounding)
+
+  rounded = dividend.div_rounded(divisor, rounding) else panic("the divisor is positive")
+  rounded.to_int() else panic("no share, offset or crossing is larger than the widest screen")
 }

@@ -2,8 +2,7 @@ import ./layout { Columns }
 import ./model { Element, Extent, laid_out_width, layout_of }
 
 fn Curve.pixels_at(self, screen: Px) -> F64 {
-  line = @slope.mul_int(screen.units).add(@offset)
-  float(line).clamp(float(@low), float(@high)) / float(@denominator) / 100.0
+  float(@line_at(screen)).clamp(float(@low), float(@high)) / float(@denominator) / 100.0
 }
 
 fn float(number: Integer) -> F64 { number.to_float() else panic("no test nests that deeply") }
@@ -32,4 +31,21 @@ test "a curve agrees with the model" (page: List<Element>, screen: Extent) {
   steady = page.map(element => Element { base: element.base, queries: [] })
   curve = Curve(layout_of(steady), Screens { min: 0 })
   expect (curve.pixels_at(screen) - laid_out_width(steady, screen)).abs() < 0.000001
+}
+
+test "a curve bends where a limit starts or stops applying" {
+  layout = [Container(:beside(100)), Container(:min_width(400)), Container(:max_width(900))]
+  curve = Curve(layout, Screens {})
+  expect curve.first_range(Screens {})
+    == Range { screens: Screens { max: 499.99 }, width: Length { px: 400 } }
+  expect curve.first_range(Screens { min: 500 })
+    == Range { screens: Screens { min: 500, max: 999.99 }, width: Length { vw: 100, px: -100 } }
+  expect curve.first_range(Screens { min: 1000 })
+    == Range { screens: Screens { min: 1000 }, width: Length { px: 900 } }
+}
+
+test "a curve with no limits is one range" {
+  curve = Curve([Container(:columns(Columns { count: 3, gap: 20, span: 2 }))], Screens {})
+  expect curve.first_range(Screens {})
+    == Range { screens: Screens {}, width: Length { vw: 66.6667, px: -6.67 } }
 }
