@@ -1,0 +1,33 @@
+// Reads attributes as a browser does, from their text alone.
+
+// Returns the position of the entry in a `sizes` attribute that applies, and the width it gives.
+pub fn read_sizes(attribute: Str, screen: F64) -> (Int, F64) {
+  for at, entry in attribute.split(',').list() {
+    conditional =
+      entry.trim().strip_prefix("(min-width: ") else return (at, read_length(entry.trim(), screen))
+    (min_width, length) = conditional.cut_text(") ")
+    if screen >= read_length(min_width, screen) {
+      return (at, read_length(length else panic("a condition has no length"), screen))
+    }
+  }
+
+  panic("no entry applies")
+}
+
+fn read_length(text: Str, screen: F64) -> F64 {
+  if text.strip_prefix("calc(")?.strip_suffix(")") is some(sum) {
+    return match sum.words().list() {
+      [a, "+", b] => read_length(a, screen) + read_length(b, screen)
+      [a, "-", b] => max(0.0, read_length(a, screen) - read_length(b, screen))
+      else => panic("calc doesn't hold a sum")
+    }
+  }
+
+  if text.strip_suffix("vw") is some(share) { return read_number(share) * screen / 100.0 }
+  read_number(text.strip_suffix("px") else panic("a length has no unit"))
+}
+
+fn read_number(text: Str) -> F64 {
+  if text.starts_with("-") { panic("a length is negative") }
+  text.to_float() else panic("a length has no number")
+}
