@@ -23,7 +23,7 @@ pub type Vw = length.Vw
 
 // Returns the rule for content that covers `span` of a grid's `count` equal columns.
 pub fn columns(count: Int, gap: Px = 0, span: Int = 1) -> Rule {
-  require 1 <= span <= count
+  require 1 <= span <= count, layout.gaps_fit(count, gap)
 
   :columns(Columns { count, gap, span })
 }

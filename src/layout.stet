@@ -6,12 +6,19 @@
 // CSS pixels, in hundredths, since gaps, breakpoints and zoomed screens needn't be whole.
 pub type Pixels = Decimal(2)
 
-// A length that a caller gives. The markup writes a share of the screen to one part in a million,
-// so on a much wider screen than this it could be out by a pixel.
-pub type Px = Pixels where 0 <= it <= 1_000_000
+// The markup writes a share of the screen to one part in a million, so on a much wider screen than
+// this it could be out by a pixel.
+const max_length: Pixels = 1_000_000
+
+// A length that a caller gives.
+pub type Px = Pixels where 0 <= it <= max_length
 
 // A grid of `count` equal columns with a gap between each two, of which the content covers `span`.
-pub data Columns { count: Int, gap: Px = 0, span: Int = 1 } where 1 <= span <= count
+pub data Columns { count: Int, gap: Px = 0, span: Int = 1 }
+  where 1 <= span <= count and gaps_fit(count, gap)
+
+// Gaps never shrink, so they have to add up to a Px, or the content could be wider than any Px.
+pub fn gaps_fit(count: Int, gap: Px) -> Bool { (i128(count) - 1) * gap.units <= max_length.units }
 
 // How the width of a container's content follows from the width around the container.
 pub type Rule =

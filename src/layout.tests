@@ -25,3 +25,9 @@ test "a range ends just before the next breakpoint of any container" {
   expect before_next_breakpoint(layout, Screens { min: 600, max: 768 }).max == 767.99
   expect before_next_breakpoint(layout, Screens { min: 768 }).max == 3840
 }
+
+test "a grid's gaps can't add up to more than the longest length" {
+  expect gaps_fit(1001, 1000) and gaps_fit(Int.max_value(), 0)
+  expect not gaps_fit(1002, 1000)
+  expect not gaps_fit(1_000_000_000_000, 1_000_000)
+}
