@@ -1,0 +1,157 @@
+// Chooses the widths of the files to offer.
+
+import ./curve { Range }
+import ./layout { Px }
+import ./length { Density }
+import ./sizes { Sizes }
+
+// The pixels along one side of an image. The limit is PNG's, the highest of any format here.
+pub type Side = Int where 1 <= it <= 0x7fff_ffff
+
+// What the files have to provide.
+pub data Ladder {
+  densities: List<Density> = [1, 2],  // the kinds of screen that get a sharp image
+  spare_percent: Size = 25,           // how much wider than it needs a screen's file may be
+} where densities.size > 0
+
+// The file widths that a range of screens would ideally have, at one density.
+data Need { least: Size, most: Size }
+
+// Returns the widths to offer, narrowest first. There are none if the image is never visible.
+//
+// It takes the widest need, and then each time the widest that the last file is too wide for. No
+// shorter list would serve them all.
+internal fn Ladder.widths(self, sizes: Sizes, source_width: Side) -> List<Side> {
+  claim every width in result { width <= source_width }
+  claim @is_spread_out(result)
+  claim every range in sizes.ranges {
+    every density in @densities { @serves_range(result, range, density, source_width) }
+  }
+
+  needs = @needs(sizes, source_width)
+  var widths = List<Side>(), limit: Size = source_width
+  while widest_need(needs, limit) is some(width) {
+    decreases limit
+    invariant limit <= source_width and every offered in widths { offered <= source_width }
+    invariant @is_spread_out(widths)
+    invariant widths.size == 0 or limit * (100 + @spare_percent) < widths[0] * 100
+    invariant every needed in limit + 1..=source_width {
+      if is_needed(needs, needed) { @serves(widths, needed) }
+    }
+
+    widths.insert(0, width)
+    limit = (width * 100).ceil_div(100 + @spare_percent) - 1
+  }
+
+  prove every range in sizes.ranges {
+    every density in @densities { @serves_range(widths, range, density, source_width) }
+  } by {
+    serving_needs_serves_screens(self, widths, needs, range, density, source_width)
+  }
+
+  widths
+}
+
+fn Ladder.needs(self, sizes: Sizes, source_width: Side) -> List<Need> {
+  claim every range in sizes.ranges {
+    every density in @densities {
+      any need in result { need.covers(range, density, source_width) }
+    }
+  }
+
+  var needs = List<Need>()
+  for range in sizes.ranges {
+    for density in @densities { needs.push(Need(range, density, source_width)) }
+  }
+
+  needs
+}
+
+fn Need.new(range: Range, density: Density, source_width: Side) -> Need {
+  claim result.covers(range, density, source_width)
+
+  Need {
+    least: range.width.device_pixels(range.screens.min, density, source_width),
+    most: range.width.device_pixels(range.screens.max, density, source_width),
+  }
+}
+
+// Returns the greatest width up to `limit` that some screen needs, unless that's 0.
+fn widest_need(needs: [Need], limit: Size) -> Side? {
+  require limit <= 0x7fff_ffff
+  claim if result is some(width) { width <= limit }
+  claim every needed in 1..=limit {
+    if is_needed(needs, needed) { result is some(width) and needed <= width }
+  }
+
+  var widest = 0
+  for need in needs {
+    if need.least <= limit { widest = max(widest, min(need.most, limit)) }
+  }
+
+  if widest == 0 { none } else { widest }
+}
+
+spec fn is_needed(needs: [Need], width: Int) -> Bool {
+  any need in needs { need.least <= width <= need.most }
+}
+
+// The file width that's just sharp on a screen, or the source's if that's less.
+spec fn ideal_width(range: Range, screen: Px, density: Density, source_width: Int) -> Int {
+  min(range.width.device_pixels_at(screen, density), source_width)
+}
+
+spec fn Need.covers(self, range: Range, density: Density, source_width: Int) -> Bool {
+  every screen: Px {
+    if range.screens.has(screen) {
+      @least <= ideal_width(range, screen, density, source_width) <= @most
+    }
+  }
+}
+
+// Whether one of the widths is enough, with no more to spare than is allowed.
+spec fn Ladder.serves(self, widths: [Side], needed: Int) -> Bool {
+  any width in widths {
+    needed <= width and width * 100 <= needed * (100 + @spare_percent)
+  }
+}
+
+spec fn Ladder.serves_range(
+  self,
+  widths: [Side],
+  range: Range,
+  density: Density,
+  source_width: Int,
+) -> Bool {
+  every screen: Px {
+    needed = ideal_width(range, screen, density, source_width)
+    if range.screens.has(screen) and needed > 0 { @serves(widths, needed) }
+  }
+}
+
+// Whether each width is too wide to stand in for the one before it.
+spec fn Ladder.is_spread_out(self, widths: [Side]) -> Bool {
+  every at in 1..widths.size { widths[at - 1] * (100 + @spare_percent) < widths[at] * 100 }
+}
+
+proof fn serving_needs_serves_screens(
+  ladder: Ladder,
+  widths: [Side],
+  needs: [Need],
+  range: Range,
+  density: Density,
+  source_width: Side,
+) {
+  require any need in needs { need.covers(range, density, source_width) }
+  require every needed in 1..=source_width {
+    if is_needed(needs, needed) { ladder.serves(widths, needed) }
+  }
+
+  claim ladder.serves_range(widths, range, density, source_width)
+
+  prove every screen: Px {
+    if range.screens.has(screen) {
+      is_needed(needs, ideal_width(range, screen, density, source_width))
+    }
+  }
+}

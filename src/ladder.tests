@@ -1,0 +1,65 @@
+import ./layout { Container, Screens }
+import ./model { Element, layout_of }
+
+fn widths_for(layout: [Container], source_width: Side, ladder: Ladder = Ladder {}) -> List<Side> {
+  ladder.widths(Sizes(layout), source_width)
+}
+
+test "an image of a fixed size gets one file for each density" {
+  avatar = [Container(:fixed(48))]
+  expect widths_for(avatar, 1000) == [48, 96]
+  expect widths_for(avatar, 1000, Ladder { densities: [3, 1, 1.5, 3] }) == [48, 72, 144]
+}
+
+test "a fluid image gets steps from its narrowest width to its widest" {
+  expect widths_for([Container(:max_width(720))], 4000) == [375, 469, 587, 735, 920, 1151, 1440]
+}
+
+test "the source is the widest file, however much more is needed" {
+  expect widths_for([], 500) == [399, 500]
+  expect widths_for([], 100) == [100]
+  expect widths_for([], 1) == [1]
+}
+
+test "widths that no screen shows are skipped" {
+  expect widths_for([Container(:fixed(40)).from(900, :fixed(600))], 4000) == [40, 80, 600, 1200]
+}
+
+test "screens that hide the image need no file" {
+  expect widths_for([Container(:fixed(0)).from(900, :fixed(300))], 4000) == [300, 600]
+  expect widths_for([Container(:fixed(0))], 4000).is_empty()
+}
+
+test "with nothing to spare, every width gets its own file" {
+  exact = Ladder { densities: [1], spare_percent: 0 }
+  expect widths_for([Container(:max_width(323))], 4000, exact) == [320, 321, 322, 323]
+}
+
+type SourceWidth = Int where 1 <= it <= 3000
+
+test "the ladder is as short as a search of every screen finds" (
+  page: List<Element>,
+  source_width: SourceWidth,
+  spare_percent: u8,
+) {
+  sizes = Sizes(layout_of(page), Screens { min: 320, max: 420 })
+
+  // At twice the density, a quarter of a pixel can't skip a width.
+  var needed = Set<Int>()
+  for range in sizes.ranges {
+    for units in range.screens.min.units..range.screens.max.units + 25 by 25 {
+      screen = min(Px.units(units), range.screens.max)
+      needed.extend(
+        [1, 2].map(density => range.width.device_pixels(screen, Density(density), source_width))
+      )
+    }
+  }
+
+  var expected = List<Int>()
+  for width in reverse needed.keys().sorted() {
+    is_served = expected.any(file => file * 100 <= width * (100 + Int(spare_percent)))
+    if width > 0 and not is_served { expected.push(width) }
+  }
+
+  expect Ladder { spare_percent }.widths(sizes, source_width) == expected.reversed()
+}
