@@ -31,3 +31,14 @@ fn read_number(text: Str) -> F64 {
   if text.starts_with("-") { panic("a length is negative") }
   text.to_float() else panic("a length has no number")
 }
+
+pub data Candidate { url: Text, width: Int }
+
+pub fn read_srcset(attribute: Str) -> List<Candidate> {
+  attribute.words().list().chunks(2).map(pair => {
+    [url, descriptor] = pair else panic("an address has no width")
+    width =
+      descriptor.trim_suffix(",").strip_suffix("w")?.to_int() else panic("a width is malformed")
+    Candidate { url, width }
+  })
+}

@@ -66,8 +66,8 @@ internal fn Image.offered_formats(self) -> List<Format> fails Problem {
 }
 
 // Returns a file for each format and width, in the order that they're offered.
-internal fn Image.files(self, widths: [Side]) -> List<File> fails Problem {
-  proved require every width in widths { width <= @width }
+pub fn Image.files(self, widths: [Side]) -> List<File> fails Problem {
+  require every width in widths { width <= @width }
   claim if succeeds {
     every file in result { file.width <= @width and file.height <= @height }
   }

@@ -21,7 +21,7 @@ data Need { least: Size, most: Size }
 //
 // It takes the widest need, and then each time the widest that the last file is too wide for. No
 // shorter list would serve them all.
-internal fn Ladder.widths(self, sizes: Sizes, source_width: Side) -> List<Side> {
+pub fn Ladder.widths(self, sizes: Sizes, source_width: Side) -> List<Side> {
   claim every width in result { width <= source_width }
   claim @is_spread_out(result)
   claim every range in sizes.ranges {

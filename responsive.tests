@@ -1,0 +1,111 @@
+import html
+import ./src/browser { read_sizes, read_srcset }
+import ./src/model { Element, laid_out_width, layout_of }
+
+const ann = Image { name: "team/ann", width: 900, height: 600, alt: "Ann", formats: [:jpeg, :avif] }
+
+test "an avatar's markup" {
+  avatar = picture(ann, [Container(:fixed(48))], Options { base_url: "/img", class: "round" })
+  expect avatar.markup == """
+    <picture>
+      <source type="image/avif" srcset="/img/team/ann-48.avif 48w, /img/team/ann-96.avif 96w" sizes="48px">
+      <img alt="Ann" class="round" width="96" height="64" loading="lazy" src="/img/team/ann-96.jpg" srcset="/img/team/ann-48.jpg 48w, /img/team/ann-96.jpg 96w" sizes="48px">
+    </picture>
+    """
+}
+
+test "a grid of cards" {
+  layout = [
+    Container(:max_width(1200)),
+    Container(:padding(16)).from(768, :padding(32)),
+    Container(:fill).from(600, columns(2, gap: 24)).from(1000, columns(3, gap: 24)),
+  ]
+
+  expect picture(ann, layout).sizes.text().split_text(", ").list() == [
+    "(min-width: 1200px) 362.67px",
+    "(min-width: 1000px) calc(33.3333vw - 37.33px)",
+    "(min-width: 768px) calc(50vw - 44px)",
+    "(min-width: 600px) calc(50vw - 28px)",
+    "calc(100vw - 32px)",
+  ]
+}
+
+test "one format needs no source element" {
+  markup = picture(Image { ..ann, formats: [each(Format.all)] }, []).markup
+  expect start_tags(markup).map(tag => tag.name) == ["picture", "img"]
+}
+
+test "an image that no screen shows is refused" {
+  expect picture(ann, [Container(:max_width(30)), Container(:padding(16))]) fails :never_visible
+}
+
+fn start_tags(markup: Str) -> List<html.Tag> {
+  html.tokens(markup).filter_map(token => if token is :start(tag) { tag } else { none })
+}
+
+fn value_of(tag: html.Tag, name: Str) -> Text {
+  tag.get(name) else panic("an attribute is missing")
+}
+
+type Supported = Px where 320 <= it <= 3840
+type SourceWidth = Int where 1 <= it <= 8000
+
+test "a browser gets a file that's sharp and not wasteful" (
+  page: List<Element>,
+  screen: Supported,
+  source_width: SourceWidth,
+) {
+  shown = laid_out_width(page, screen)
+  found = picture(Image { ..ann, width: source_width }, layout_of(page)) catch :never_visible {
+    expect shown < 0.5
+    return
+  }
+
+  for tag in start_tags(found.markup)[1..] {
+    (_, declared) = read_sizes(value_of(tag, "sizes"), F64(screen))
+    expect (declared - shown).abs() < 1.0
+
+    offered = read_srcset(value_of(tag, "srcset")).map(candidate => F64(candidate.width))
+    for density in [1.0, 2.0] {
+      // A need is rounded to a whole pixel, so it may move by half of one.
+      needed = min(declared * density, F64(source_width))
+      expect needed <= 0.5
+        or offered.any(width => needed - 0.5 <= width <= (needed + 0.500001) * 1.25)
+    }
+  }
+}
+
+test "the markup offers exactly the files, whatever the text" (word: Text, alt: Text, class: Text) {
+  image = Image { ..ann, name: "photo{word}s", alt, formats: [:png, :webp, :avif] }
+  found = picture(image, [], Options { class }) catch :bad_name {
+    expect ["\0", `\`, "//", "/./", "/../"].any(part => word.contains(part))
+    return
+  }
+
+  elements = start_tags(found.markup)
+  expect elements.map(tag => tag.name) == ["picture", "source", "source", "img"]
+  expect elements[1..3].map(tag => value_of(tag, "type")) == ["image/avif", "image/webp"]
+
+  // HTML has no way to hold a NUL.
+  expect elements[3].get("alt") == alt.replace("\0", "\u{fffd}")
+  expect (elements[3].get("class") else "") == class.replace("\0", "\u{fffd}")
+
+  offered = elements[1..].flat_map(tag => read_srcset(value_of(tag, "srcset")))
+  expect offered.size == found.files.size
+  for at, file in found.files {
+    expect offered[at].url.percent_decode() == "/{file.path}" and offered[at].width == file.width
+  }
+}
+
+test "extreme numbers still give a picture" (
+  layout: List<Container>,
+  screens: Screens,
+  density: Density,
+  width: Side,
+  height: Side,
+) {
+  options = Options { screens, ladder: Ladder { densities: [1, density] } }
+  image = Image { ..ann, width, height, formats: [:png] }
+  files = picture(image, layout + [Container(:min_width(1))], options).files
+  expect files.size > 0 and files.all(file => file.width <= width and file.height <= height)
+}
