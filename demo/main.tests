@@ -1,0 +1,9 @@
+import system { FakeLog, FakeStdout }
+
+test "the demo prints the markup and then the files" {
+  var stdout = FakeStdout.new()
+  code = with Console = edit stdout, Log = FakeLog.new() { main() }
+  printed = stdout.out.utf8_lossy()
+  expect code == 0
+  expect printed.starts_with("<picture>\n") and printed.ends_with("harbor-1136.jpg: 1136 x 757\n")
+}
