@@ -57,7 +57,7 @@ fn img_attributes(fallback: File, alt: Str, options: Options) -> Text {
   attributes + attribute("src", url(fallback, options.base_url))
 }
 
-fn attribute(name: Literal, value: Str) -> Text {
+fn attribute(name: Str, value: Str) -> Text {
   var text = " {name}=\""
   text.add_html_escaped(value)
   text + "\""
