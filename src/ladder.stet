@@ -23,7 +23,7 @@ data Need { least: Size, most: Size }
 // shorter list would serve them all.
 pub fn Ladder.widths(self, sizes: Sizes, source_width: Side) -> List<Side> {
   claim every width in result { width <= source_width }
-  claim @is_spread_out(result)
+  claim every at in 1..result.size { @is_too_wide_for(result[at], result[at - 1]) }
   claim every range in sizes.ranges {
     every density in @densities { @serves_range(result, range, density, source_width) }
   }
@@ -33,16 +33,17 @@ pub fn Ladder.widths(self, sizes: Sizes, source_width: Side) -> List<Side> {
   while widest_need(needs, limit) is some(width) {
     decreases limit
     invariant limit <= source_width and every offered in widths { offered <= source_width }
-    invariant @is_spread_out(widths)
-    invariant widths.size == 0 or limit * (100 + @spare_percent) < widths[0] * 100
+    invariant every at in 1..widths.size { @is_too_wide_for(widths[at - 1], widths[at]) }
+    invariant widths.size == 0 or @is_too_wide_for(widths[widths.size - 1], limit)
     invariant every needed in limit + 1..=source_width {
       if is_needed(needs, needed) { @serves(widths, needed) }
     }
 
-    widths.insert(0, width)
+    widths.push(width)
     limit = (width * 100).ceil_div(100 + @spare_percent) - 1
   }
 
+  widths.reverse()
   prove every range in sizes.ranges {
     every density in @densities { @serves_range(widths, range, density, source_width) }
   } by {
@@ -129,9 +130,8 @@ spec fn Ladder.serves_range(
   }
 }
 
-// Whether each width is too wide to stand in for the one before it.
-spec fn Ladder.is_spread_out(self, widths: [Side]) -> Bool {
-  every at in 1..widths.size { widths[at - 1] * (100 + @spare_percent) < widths[at] * 100 }
+spec fn Ladder.is_too_wide_for(self, width: Int, needed: Int) -> Bool {
+  width * 100 > needed * (100 + @spare_percent)
 }
 
 proof fn serving_needs_serves_screens(
