@@ -11,3 +11,13 @@
 4. Every screen that I support has a file that's sharp, as far as my source allows, and not much larger than it needs.
 5. The markup offers exactly the files that I'm asked to produce.
 6. Nothing in a name or a description can break the markup, or put a file outside my folder.
+
+## Other rules
+- A container's breakpoints can be added in any order. The widest that a screen reaches applies, and of two at the same width, the later.
+- As in a CSS grid, padding and gaps squeeze content down to 0, but the gaps inside a span keep their width.
+- A screen's width includes any scrollbar, as `100vw` and media queries do. A layout can allow for one with `:beside`.
+- Outside the supported screens, the nearest range's formula carries on, and breakpoints are ignored.
+- Neighboring ranges with the same width share one condition.
+- Formats are offered as AVIF, then WebP, then JPEG, PNG or GIF, whatever order they're given in. The last goes in the `<img>`, whose `src`, `width` and `height` are its widest file's.
+- A file's path is `NAME-WIDTH.EXTENSION`. Its height is rounded to the nearest row, and is at least 1.
+- A name is a path, and is percent-encoded in the markup. `base_url` is already an address, so only its spaces, control characters and non-ASCII characters are encoded. It may name any host.
