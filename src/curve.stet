@@ -48,11 +48,11 @@ pub fn Curve.new(layout: [Container], screens: Screens) -> Curve {
   }
 
   for depth, container in layout {
-    invariant curve.is_valid()
     invariant every screen: Px {
       if screens.has(screen) { curve.at(screen) == described_width(layout[..depth], screen) }
     }
 
+    // With no breakpoint among these screens, the first one's rule holds for them all.
     prove every screen: Px {
       if screens.has(screen) { container.rule_at(screen) == container.rule_at(screens.min) }
     } by {

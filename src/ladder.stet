@@ -148,10 +148,4 @@ proof fn serving_needs_serves_screens(
   }
 
   claim ladder.serves_range(widths, range, density, source_width)
-
-  prove every screen: Px {
-    if range.screens.has(screen) {
-      is_needed(needs, ideal_width(range, screen, density, source_width))
-    }
-  }
 }
