@@ -54,6 +54,10 @@ pub fn picture(image: Image, layout: [Container], options: Options = Options {})
     every file in result.files { file.width <= image.width and file.height <= image.height }
   }
 
+  claim if succeeds {
+    image.is_offered_at(options.ladder.widths(result.sizes, image.width), result.files)
+  }
+
   sizes = Sizes(layout, options.screens)
   widths = options.ladder.widths(sizes, image.width)
   if widths.is_empty() { fail :never_visible }

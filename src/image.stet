@@ -2,7 +2,7 @@
 
 import ./ladder { Side }
 
-// A browser takes the first format that it can read, so they're listed with the rarest first.
+// A browser takes the first format that it can read, so the least widely read come first.
 // Every browser reads a universal one. `max_side` is the most pixels that a side can have.
 pub table Format | extension: Str | media_type: Str | is_universal: Bool | max_side: Int {
   avif           | "avif"         | "image/avif"    | false              | 65_536
@@ -72,10 +72,17 @@ pub fn Image.files(self, widths: [Side]) -> List<File> fails Problem {
     every file in result { file.width <= @width and file.height <= @height }
   }
 
+  claim if succeeds { @is_offered_at(widths, result) }
+
   if not stays_in_folder(@name) { fail :bad_name }
+  formats = @offered_formats()
   var files = List<File>()
-  for format in @offered_formats() {
-    for width in widths {
+  for format_at, format in formats {
+    invariant every done in formats[..format_at] { has_widths(files, done, widths) }
+
+    for width_at, width in widths {
+      invariant has_widths(files, format, widths[..width_at])
+
       height = @height_at(width)
       if max(width, height) > format.max_side { fail :too_large_for(format) }
       files.push(File { path: "{@name}-{width}.{format.extension}", format, width, height })
@@ -83,6 +90,17 @@ pub fn Image.files(self, widths: [Side]) -> List<File> fails Problem {
   }
 
   files
+}
+
+// Whether `files` has each of the image's formats at each of the widths.
+pub spec fn Image.is_offered_at(self, widths: [Side], files: [File]) -> Bool {
+  every format in @formats { has_widths(files, format, widths) }
+}
+
+spec fn has_widths(files: [File], format: Format, widths: [Side]) -> Bool {
+  every width in widths {
+    any file in files { file.format == format and file.width == width }
+  }
 }
 
 fn Image.height_at(self, width: Side) -> Side {

@@ -9,7 +9,7 @@ test "there's a file for each format and width" {
   ]
 }
 
-test "formats are offered rarest first, and once each" {
+test "formats are offered newest first, and once each" {
   expect Image { ..harbor, formats: [:png, :webp, :avif, :png] }.offered_formats()
     == [:avif, :webp, :png]
 }
