@@ -4,9 +4,7 @@
 // line that's held between a floor and a ceiling.
 
 import big { Integer }
-import ./layout {
-  Container, Exact, Pixels, Px, Rule, Screens, content_width, described_width, keeps_its_rule,
-}
+import ./layout { Container, Exact, Pixels, Px, Rule, Screens, content_width, described_width }
 import ./length { Length, Vw, whole_screen }
 
 // The width is clamp(slope * screen + offset, low, high) / denominator, in hundredths of a pixel.
@@ -48,6 +46,7 @@ pub fn Curve.new(layout: [Container], screens: Screens) -> Curve {
   }
 
   for depth, container in layout {
+    // The curve is the width inside the containers so far.
     invariant every screen: Px {
       if screens.has(screen) { curve.at(screen) == described_width(layout[..depth], screen) }
     }
@@ -55,8 +54,6 @@ pub fn Curve.new(layout: [Container], screens: Screens) -> Curve {
     // With no breakpoint among these screens, the first one's rule holds for them all.
     prove every screen: Px {
       if screens.has(screen) { container.rule_at(screen) == container.rule_at(screens.min) }
-    } by {
-      keeps_its_rule(container, screens, screen)
     }
 
     curve.apply(container.rule_at(screens.min))

@@ -136,9 +136,3 @@ pub spec fn content_width(rule: Rule, around: Exact) -> Exact {
 
   Exact { numerator, denominator: scale }
 }
-
-pub proof fn keeps_its_rule(container: Container, screens: Screens, screen: Px) {
-  claim if container.is_steady(screens) and screens.has(screen) {
-    container.rule_at(screen) == container.rule_at(screens.min)
-  }
-}
