@@ -8,7 +8,7 @@
 1. On every screen that I support, the width that the markup declares is within a pixel of the width that my layout gives the image.
 2. No file that I'm asked to produce is wider or taller than my source.
 3. Every condition in the markup gets its turn: an earlier one never hides a later one completely.
-4. Every screen that I support has a file that's sharp, as far as my source allows, and not much larger than it needs.
+4. On every screen that I support, the file that a browser takes is sharp, as far as my source allows, and not much larger than it needs.
 5. The markup offers exactly the files that I'm asked to produce.
 6. Nothing in a name or a description can break the markup, or put a file outside my folder.
 
@@ -18,6 +18,7 @@
 - A screen's width includes any scrollbar, as `100vw` and media queries do. A layout can allow for one with `:beside`.
 - Outside the supported screens, the nearest range's formula carries on, and breakpoints are ignored.
 - Neighboring ranges with the same width share one condition.
+- A browser is taken to choose the narrowest file that's at least the declared width times its density, or else the widest. So a need is rounded up to a whole pixel: `333.33px` gets files of 334 and 667.
 - Formats are offered as AVIF, then WebP, then JPEG, PNG or GIF, whatever order they're given in. The last goes in the `<img>`, whose `src`, `width` and `height` are its widest file's.
 - A file's path is `NAME-WIDTH.EXTENSION`. Its height is rounded to the nearest row, and is at least 1.
 - A name is a path, and is percent-encoded in the markup. `base_url` is already an address, so only its spaces, control characters and non-ASCII characters are encoded. It may name any host.

@@ -77,7 +77,7 @@ These hold for every layout, whenever a call returns:
 - The declared width is within a pixel of the layout's exact width, at every supported screen width, in steps of a hundredth of a pixel.
 - No width condition is hidden: each is the first to match on some supported screen.
 - No file is wider or taller than the source.
-- On each supported screen and density, the ladder has a width that's enough, with at most `spare_percent` over. "Enough" is the declared width to the nearest device pixel, or the source's width if that's less. Each format gets a file at each width.
+- On each supported screen and density, the ladder has a width that's enough, with at most `spare_percent` over. "Enough" is the declared width times the density, rounded up, or the source's width if that's less. Each format gets a file at each width.
 - The list of formats has no repeats, and nothing after a format that every browser reads.
 
 ## What's only tested

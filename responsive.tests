@@ -1,5 +1,5 @@
 import html
-import ./src/browser { read_sizes, read_srcset }
+import ./src/browser { device_pixels, read_sizes, read_srcset, taken_width }
 import ./src/model { Element, laid_out_width, layout_of }
 
 const ann = Image { name: "team/ann", width: 900, height: 600, alt: "Ann", formats: [:jpeg, :avif] }
@@ -57,7 +57,7 @@ test "a browser gets a file that's sharp and not wasteful" (
 ) {
   shown = laid_out_width(page, screen)
   found = picture(Image { ..ann, width: source_width }, layout_of(page)) catch :never_visible {
-    expect shown < 0.5
+    expect shown < 0.01  // So little can be declared as 0px.
     return
   }
 
@@ -65,14 +65,20 @@ test "a browser gets a file that's sharp and not wasteful" (
     (_, declared) = read_sizes(value_of(tag, "sizes"), F64(screen))
     expect (declared - shown).abs() < 1.0
 
-    offered = read_srcset(value_of(tag, "srcset")).map(candidate => F64(candidate.width))
     for density in [1.0, 2.0] {
-      // A need is rounded to a whole pixel, so it may move by half of one.
-      needed = min(declared * density, F64(source_width))
-      expect needed <= 0.5
-        or offered.any(width => needed - 0.5 <= width <= (needed + 0.500001) * 1.25)
+      needed = min(device_pixels(declared, density), F64(source_width))
+      taken = F64(taken_width(value_of(tag, "srcset"), declared, density))
+      expect needed == 0.0 or needed <= taken <= needed * 1.25
     }
   }
+}
+
+test "a fraction of a pixel doesn't send a browser to the next file" {
+  img = start_tags(picture(ann, [Container(:fixed(1000)), Container(columns(3))]).markup).last()
+    else panic("there's no tag")
+  expect value_of(img, "sizes") == "333.33px"
+  expect taken_width(value_of(img, "srcset"), 333.33, 1.0) == 334
+  expect taken_width(value_of(img, "srcset"), 333.33, 2.0) == 667
 }
 
 test "the markup offers exactly the files, whatever the text" (word: Text, alt: Text, class: Text) {

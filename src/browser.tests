@@ -42,3 +42,15 @@ pub fn read_srcset(attribute: Str) -> List<Candidate> {
     Candidate { url, width }
   })
 }
+
+// Returns the width of the file that a browser fetches: the narrowest with enough pixels, or else
+// the widest.
+pub fn taken_width(srcset: Str, declared: F64, density: F64) -> Int {
+  widths = read_srcset(srcset).map(candidate => candidate.width).sorted()
+  enough = widths.first_where(width => F64(width) >= device_pixels(declared, density))
+  enough else widths.last() else panic("a srcset is empty")
+}
+
+// Returns the fewest whole pixels that cover a declared width. The allowance is for the error of
+// floats, and is far less than the last digit of any width that the tests declare.
+pub fn device_pixels(declared: F64, density: F64) -> F64 { (declared * density - 1e-10).ceil() }

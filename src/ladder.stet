@@ -2,7 +2,7 @@
 
 import ./curve { Range }
 import ./layout { Px }
-import ./length { Density }
+import ./length { Density, Length }
 import ./sizes { Sizes }
 
 // The pixels along one side of an image. The limit is PNG's, the highest of any format here.
@@ -26,6 +26,19 @@ pub fn Ladder.widths(self, sizes: Sizes, source_width: Side) -> List<Side> {
   claim every at in 1..result.size { @is_too_wide_for(result[at], result[at - 1]) }
   claim every range in sizes.ranges {
     every density in @densities { @serves_range(result, range, density, source_width) }
+  }
+
+  // The file that a browser takes is never blurred or wasteful.
+  claim every range in sizes.ranges {
+    every density in @densities {
+      every screen: Px {
+        every width in result {
+          if range.screens.has(screen) and is_taken(width, result, range.width, screen, density) {
+            @suits(width, range.width, screen, density, source_width)
+          }
+        }
+      }
+    }
   }
 
   needs = @needs(sizes, source_width)
@@ -91,6 +104,40 @@ fn widest_need(needs: [Need], limit: Size) -> Side? {
   }
 
   if widest == 0 { none } else { widest }
+}
+
+// Whether a browser takes the file of this width for an image that's shown. It takes the narrowest
+// that's at least the declared width times its density, or else the widest.
+pub spec fn is_taken(
+  width: Int,
+  widths: [Side],
+  declared: Length,
+  screen: Px,
+  density: Density,
+) -> Bool {
+  declared.parts_at(screen) > 0
+    and if declared.is_covered_by(width, screen, density) {
+      every other in widths {
+        other >= width or not declared.is_covered_by(other, screen, density)
+      }
+    } else {
+      every other in widths { other <= width }
+    }
+}
+
+// Whether a file is sharp, as far as the source allows, and has no more to spare than is allowed
+// over the narrowest width that would be.
+pub spec fn Ladder.suits(
+  self,
+  width: Int,
+  declared: Length,
+  screen: Px,
+  density: Density,
+  source_width: Int,
+) -> Bool {
+  (declared.is_covered_by(width, screen, density) or width == source_width) and every sharp: Side {
+    not (declared.is_covered_by(sharp, screen, density) and @is_too_wide_for(width, sharp))
+  }
 }
 
 spec fn is_needed(needs: [Need], width: Int) -> Bool {

@@ -11,6 +11,13 @@ test "an image of a fixed size gets one file for each density" {
   expect widths_for(avatar, 1000, Ladder { densities: [3, 1, 1.5, 3] }) == [48, 72, 144]
 }
 
+test "a file is never short by a fraction of a pixel" {
+  expect widths_for([Container(:fixed(333.33))], 1000) == [334, 667]
+  expect widths_for([Container(:fixed(48.01))], 1000) == [49, 97]
+  expect widths_for([Container(:fixed(101))], 1000, Ladder { densities: [1.1, 3] }) == [112, 303]
+  expect widths_for([Container(:fixed(0.01))], 1000) == [1]
+}
+
 test "a fluid image gets steps from its narrowest width to its widest" {
   expect widths_for([Container(:max_width(720))], 4000) == [375, 469, 587, 735, 920, 1151, 1440]
 }

@@ -27,18 +27,24 @@ pub Length is Shown {
 // How many of a screen's own pixels there are to one CSS pixel.
 pub type Density = Decimal(3) where it > 0
 
-// Returns how many device pixels this length covers, to the nearest one, and at most `limit`.
+// Returns how many device pixels it takes to cover this length, and at most `limit`. It rounds up,
+// since a browser passes over a file that's short by any fraction of a pixel.
 internal fn Length.device_pixels(self, screen: Px, density: Density, limit: Size) -> Size {
   claim result == min(@device_pixels_at(screen, density), limit)
 
   // A browser takes a negative result of calc as 0.
   parts = max(0, i128(@vw.units) * screen.units + i128(@px.units) * whole_screen)
   divisor = parts_per_pixel * Density(1).units
-  Size(min((parts * density.units + divisor / 2) / divisor, limit))
+  Size(min((parts * density.units + divisor - 1) / divisor, limit))
 }
 
 internal spec fn Length.device_pixels_at(self, screen: Px, density: Density) -> Int {
-  (max(0, @parts_at(screen)) * density.units + 500 * parts_per_pixel) / (1000 * parts_per_pixel)
+  (max(0, @parts_at(screen)) * density.units).ceil_div(1000 * parts_per_pixel)
+}
+
+// Whether `width` is at least this length times the density, with nothing rounded.
+internal spec fn Length.is_covered_by(self, width: Int, screen: Px, density: Density) -> Bool {
+  width * 1000 * parts_per_pixel >= @parts_at(screen) * density.units
 }
 
 internal spec fn Length.parts_at(self, screen: Px) -> Int {
