@@ -69,6 +69,7 @@ pub fn picture(image: Image, layout: [Container], options: Options = Options {})
 // Returns the rule for content that covers `span` of a grid's `count` equal columns.
 pub fn columns(count: Int, gap: Px = 0, span: Int = 1) -> Rule {
   require 1 <= span <= count, layouts.gaps_fit(count, gap)
+  claim result is :columns(grid) and grid.count == count and grid.gap == gap and grid.span == span
 
   :columns(Columns { count, gap, span })
 }

@@ -30,6 +30,18 @@ test "a grid of cards" {
   ]
 }
 
+test "content that spans columns covers them and the gaps between them" {
+  expect Sizes([Container(:fixed(1176)), Container(columns(12, gap: 24, span: 8))]).text()
+    == "776px"
+  expect Sizes([Container(columns(100, span: 40))]).text() == "40vw"
+  expect Sizes([Container(:beside(24)), Container(columns(3, span: 2))]).text()
+    == "calc(66.6667vw - 16px)"
+}
+
+test "columns are one wide with no gap, unless the caller says otherwise" {
+  expect Sizes([Container(columns(4))]).text() == "25vw"
+}
+
 test "one format needs no source element" {
   markup = picture(Image { ..ann, formats: [each(Format.all)] }, []).markup
   expect start_tags(markup).map(tag => tag.name) == ["picture", "img"]

@@ -36,11 +36,23 @@ data Breakpoint { min_screen: Px, rule: Rule }
 pub type Container { base: Rule, breakpoints: List<Breakpoint> }
 
 // Returns a container that follows `rule` on every screen.
-pub fn Container.new(rule: Rule) -> Container { Container { base: rule, breakpoints: [] } }
+pub fn Container.new(rule: Rule) -> Container {
+  claim result.breakpoints.is_empty() and every screen: Px { result.rule_at(screen) == rule }
+
+  Container { base: rule, breakpoints: [] }
+}
 
 // Adds a breakpoint, like `@media (min-width: …)`. The new rule holds from `min_screen` up to the
 // container's next wider breakpoint, whichever of the two was added first.
 pub fn Container.from(take self, min_screen: Px, rule: Rule) -> Container {
+  claim result.base == old @base
+  claim result.breakpoints == old @breakpoints + [Breakpoint { min_screen, rule }]
+  claim every screen: Px {
+    is_overridden = any other in old @breakpoints { min_screen < other.min_screen <= screen }
+    result.rule_at(screen)
+      == if screen < min_screen or is_overridden { (old self).rule_at(screen) } else { rule }
+  }
+
   @breakpoints.push(Breakpoint { min_screen, rule })
   self
 }

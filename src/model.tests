@@ -1,7 +1,7 @@
 // A plain model of page layout, which lays out one screen at a time in floats, and small types from
 // which the tests generate layouts that a real page might have.
 
-import ./layout { Columns, Container, Px, Rule }
+import /responsive { Container, Px, Rule, columns }
 
 pub type Spacing = Px where it <= 64
 pub type Extent = Px where it <= 2000
@@ -44,7 +44,7 @@ pub fn laid_out_width(page: [Element], screen: Px) -> F64 {
   width
 }
 
-// Describes the same page to the package.
+// Describes the same page to the package, by the calls that a user would make.
 pub fn layout_of(page: [Element]) -> List<Container> {
   page.map(element => {
     var container = Container(rule_of(element.base))
@@ -64,6 +64,6 @@ fn rule_of(style: Style) -> Rule {
     :max_width(limit) => :max_width(limit)
     :min_width(limit) => :min_width(limit)
     :fixed(size) => :fixed(size)
-    :grid(Grid { count, span, gap }) => :columns(Columns { count, gap, span })
+    :grid(Grid { count, span, gap }) => columns(count, gap, span)
   }
 }
