@@ -25,6 +25,70 @@ test "a file that its format can't hold is refused" {
   expect Image { ..chart, height: 16_383 }.files([1000]).size == 2
 }
 
+// These are written out from the formats' own standards, and not read from the table.
+const standards: List<(Format, Text, Text, Side)> = [
+  (:avif, "avif", "image/avif", 65_536),      // AV1 keeps a side, less 1, in 16 bits
+  (:webp, "webp", "image/webp", 16_383),      // 14 bits
+  (:jpeg, "jpg", "image/jpeg", 65_535),       // 16 bits
+  (:png, "png", "image/png", 2_147_483_647),  // 31 bits
+  (:gif, "gif", "image/gif", 65_535),         // 16 bits
+]
+
+test "each format has its own extension and media type" {
+  expect standards.map(standard => standard.0) == Format.all
+  (format, extension, media_type, _) = each(standards)
+  expect Image { ..harbor, formats: [format] }.files([400])[0].path
+    == "photos/harbor-400.{extension}"
+  expect format.media_type == media_type
+}
+
+test "each side can reach its format's limit, and neither can pass it" {
+  (format, _, _, longest) = each(standards)
+  square = Image { ..harbor, width: longest, height: longest, formats: [format] }
+  expect square.files([longest]) succeeds
+
+  // PNG's limit is also the source's.
+  if Side.of(longest + 1) is some(over) {
+    wide = Image { ..square, width: over, height: 1 }
+    expect wide.files([1, over]) fails :too_large_for(refused) and refused == format
+    expect wide.files([1, longest]) succeeds
+    expect Image { ..square, width: 1, height: over }.files([1]) fails :too_large_for(_)
+  }
+}
+
+test "every set of formats is accepted, unless it has two that every browser reads" {
+  newer = each(List<Format>(), [:avif], [:webp], [:avif, :webp])
+  older = each(
+    List<Format>(),
+    [:jpeg],
+    [:png],
+    [:gif],
+    [:jpeg, :png],
+    [:jpeg, :gif],
+    [:png, :gif],
+    [:jpeg, :png, :gif],
+  )
+  image = Image { ..harbor, formats: (newer + older).reversed() }
+  if image.formats.is_empty() {
+    expect image.files([400]) fails :no_formats
+  } else if older.size > 1 {
+    expect image.files([400]) fails :hidden_format(hidden) and hidden == older[1]
+  } else {
+    expect image.files([400]).map(file => file.format) == newer + older
+  }
+}
+
+test "each problem says what to change" {
+  expect Problem.bad_name.text()
+    == "the image's name has to be a relative path that stays inside its folder"
+  expect Problem.no_formats.text() == "the image needs at least one format"
+  expect Problem.hidden_format(:gif).text()
+    == "no browser would choose gif: offer one of jpeg, png and gif"
+  expect Problem.too_large_for(:webp).text() == "a side of a webp file can't exceed 16383 pixels"
+  expect Problem.never_visible.text()
+    == "the layout leaves the image no width on any supported screen"
+}
+
 test "a file keeps the source's shape, to the nearest row" (a: Side, b: Side, height: Side) {
   image = Image { ..harbor, width: max(a, b), height }
   exact = max(1.0, F64(height) * F64(min(a, b)) / F64(image.width))
