@@ -54,9 +54,18 @@ pub fn picture(image: Image, layout: [Container], options: Options = Options {})
     every file in result.files { file.width <= image.width and file.height <= image.height }
   }
 
+  // The files are the image in each of its formats at each width of the ladder, once each.
+  spec ladder_widths = options.ladder.widths(Sizes(layout, options.screens), image.width)
+  claim if succeeds { image.is_offered_at(ladder_widths, result.files) }
   claim if succeeds {
-    image.is_offered_at(options.ladder.widths(result.sizes, image.width), result.files)
+    every file in result.files { image.is_resized_to(file) and ladder_widths.has(file.width) }
   }
+
+  claim if succeeds { images.is_in_order(result.files) }
+
+  // No image is refused without a reason.
+  claim succeeds == (ladder_widths.size > 0 and image.can_be_offered_at(ladder_widths))
+  claim (fails :never_visible) == (ladder_widths.size == 0)
 
   sizes = Sizes(layout, options.screens)
   widths = options.ladder.widths(sizes, image.width)

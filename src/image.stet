@@ -45,6 +45,8 @@ pub Problem is Shown {
 
 // Returns the image's formats in the order to offer them, without repeats.
 internal fn Image.offered_formats(self) -> List<Format> fails Problem {
+  claim succeeds == @has_usable_formats()
+  claim never fails :never_visible
   claim if succeeds {
     result.size > 0 and every format: Format { result.has(format) == @formats.has(format) }
   }
@@ -72,16 +74,36 @@ pub fn Image.files(self, widths: [Side]) -> List<File> fails Problem {
     every file in result { file.width <= @width and file.height <= @height }
   }
 
+  claim succeeds == @can_be_offered_at(widths)
+  claim never fails :never_visible
   claim if succeeds { @is_offered_at(widths, result) }
+  claim if succeeds {
+    every file in result { @is_resized_to(file) and widths.has(file.width) }
+  }
+
+  claim if succeeds and is_ascending(widths) { is_in_order(result) }
 
   if not stays_in_folder(@name) { fail :bad_name }
   formats = @offered_formats()
   var files = List<File>()
   for format_at, format in formats {
     invariant every done in formats[..format_at] { has_widths(files, done, widths) }
+    invariant every file in files { @is_resized_to(file) and widths.has(file.width) }
+    invariant if is_ascending(widths) { is_in_order(files) }
+    invariant every file in files {
+      format_at > 0 and Int(file.format) <= Int(formats[format_at - 1])
+    }
 
     for width_at, width in widths {
       invariant has_widths(files, format, widths[..width_at])
+      invariant every file in files { @is_resized_to(file) and widths.has(file.width) }
+      invariant if is_ascending(widths) { is_in_order(files) }
+      invariant if is_ascending(widths) {
+        every file in files {
+          Int(file.format) < Int(format)
+            or file.format == format and width_at > 0 and file.width <= widths[width_at - 1]
+        }
+      }
 
       height = @height_at(width)
       if max(width, height) > format.max_side { fail :too_large_for(format) }
@@ -97,6 +119,48 @@ pub spec fn Image.is_offered_at(self, widths: [Side], files: [File]) -> Bool {
   every format in @formats { has_widths(files, format, widths) }
 }
 
+// Whether there's no reason to refuse the image, given the widths of its files.
+pub spec fn Image.can_be_offered_at(self, widths: [Side]) -> Bool {
+  is_inside_folder(@name) and @has_usable_formats() and every format in @formats {
+    every width in widths {
+      width <= format.max_side and @scaled_height(width) <= format.max_side
+    }
+  }
+}
+
+spec fn Image.has_usable_formats(self) -> Bool {
+  @formats.size > 0 and every a in @formats {
+    every b in @formats { a == b or not (a.is_universal and b.is_universal) }
+  }
+}
+
+// Whether `file` is this image in one of its formats, at a size that the format can hold.
+pub spec fn Image.is_resized_to(self, file: File) -> Bool {
+  @formats.has(file.format)
+    and file.height == @scaled_height(file.width)
+    and file.width <= file.format.max_side
+    and file.height <= file.format.max_side
+    and file.path == @name + "-" + signed_decimal(file.width) + "." + file.format.extension
+}
+
+spec fn Image.scaled_height(self, width: Int) -> Int {
+  max(1, (2 * @height * width + @width) / (2 * @width))
+}
+
+pub spec fn is_ascending(widths: [Side]) -> Bool {
+  every at in 1..widths.size { widths[at - 1] < widths[at] }
+}
+
+// Whether the files are grouped by format in the table's order, narrowest first, with no repeats.
+pub spec fn is_in_order(files: [File]) -> Bool {
+  every at, file in files {
+    every earlier in 0..at {
+      Int(files[earlier].format) < Int(file.format)
+        or files[earlier].format == file.format and files[earlier].width < file.width
+    }
+  }
+}
+
 spec fn has_widths(files: [File], format: Format, widths: [Side]) -> Bool {
   every width in widths {
     any file in files { file.format == format and file.width == width }
@@ -105,7 +169,7 @@ spec fn has_widths(files: [File], format: Format, widths: [Side]) -> Bool {
 
 fn Image.height_at(self, width: Side) -> Side {
   proved require width <= @width
-  claim result <= @height
+  claim result <= @height and result == @scaled_height(width)
 
   // However thin the source is, a file needs one row.
   max(1, (@height * width + @width / 2) / @width)
@@ -113,9 +177,19 @@ fn Image.height_at(self, width: Side) -> Side {
 
 // The caller writes to this path, perhaps on Windows, and a browser resolves it as a URL.
 fn stays_in_folder(name: Str) -> Bool {
+  claim result == is_inside_folder(name)
+
   has_drive = name.get(1) == ':' and name[0].is_letter()
   not has_drive
     and not name.has('\\')
     and not name.bytes.has(0)
     and name.split('/').all(part => part != "" and part != "." and part != "..")
+}
+
+// Whether a path leads down from a folder at every step, on any system.
+pub spec fn is_inside_folder(path: [u8]) -> Bool {
+  not (path.size >= 2 and path[0] is 'a'..='z' | 'A'..='Z' and path[1] == ':')
+    and not path.has('\\')
+    and not path.has(0)
+    and every part in path.parts('/') { part.size > 0 and part != "." and part != ".." }
 }

@@ -23,6 +23,7 @@ data Need { least: Size, most: Size }
 // shorter list would serve them all.
 pub fn Ladder.widths(self, sizes: Sizes, source_width: Side) -> List<Side> {
   claim every width in result { width <= source_width }
+  claim every at in 1..result.size { result[at - 1] < result[at] }
   claim every at in 1..result.size { @is_too_wide_for(result[at], result[at - 1]) }
   claim every range in sizes.ranges {
     every density in @densities { @serves_range(result, range, density, source_width) }
