@@ -29,6 +29,13 @@ pub fn Ladder.widths(self, sizes: Sizes, source_width: Side) -> List<Side> {
     every density in @densities { @serves_range(result, range, density, source_width) }
   }
 
+  // There's a file if any screen shows the image.
+  claim every range in sizes.ranges {
+    every screen: Px {
+      if range.screens.has(screen) and range.width.parts_at(screen) > 0 { result.size > 0 }
+    }
+  }
+
   // The file that a browser takes is never blurred or wasteful.
   claim every range in sizes.ranges {
     every density in @densities {
