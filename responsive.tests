@@ -1,4 +1,5 @@
 import html
+import url
 import ./src/browser { device_pixels, read_sizes, read_srcset, taken_width }
 import ./src/model { Element, laid_out_width, layout_of }
 
@@ -82,6 +83,81 @@ test "a browser gets a file that's sharp and not wasteful" (
       taken = F64(taken_width(value_of(tag, "srcset"), declared, density))
       expect needed == 0.0 or needed <= taken <= needed * 1.25
     }
+  }
+}
+
+type Screen = Px where it <= 8000
+type Quarters = Int where 1 <= it <= 16
+
+test "the markup follows the caller's screens and ladder" (
+  page: List<Element>,
+  a: Screen,
+  b: Screen,
+  c: Screen,
+  source_width: SourceWidth,
+  quarters: [Quarters; 2],
+  spare_percent: u8,
+) {
+  probes = [a, b, c].sorted()
+  ladder = Ladder { densities: quarters.map(count => Density.units(250 * count)), spare_percent }
+  options = Options { screens: Screens { min: probes[0], max: probes[2] }, ladder }
+  image = Image { ..ann, width: source_width, height: 1, formats: [:avif, :webp, :gif] }
+  found = picture(image, layout_of(page), options) catch :never_visible {
+    expect probes.all(screen => laid_out_width(page, screen) < 0.01)
+    return
+  }
+
+  for tag in start_tags(found.markup)[1..] {
+    expect value_of(tag, "sizes") == found.sizes.text()
+    for screen in probes {
+      (_, declared) = read_sizes(value_of(tag, "sizes"), F64(screen))
+      expect (declared - laid_out_width(page, screen)).abs() < 1.0
+
+      for density in ladder.densities {
+        needed = min(device_pixels(declared, F64(density)), F64(source_width))
+        taken = F64(taken_width(value_of(tag, "srcset"), declared, F64(density)))
+        expect needed == 0.0
+          or needed <= taken and taken * 100.0 <= needed * (100.0 + F64(spare_percent))
+      }
+    }
+  }
+}
+
+test "breakpoints beyond the usual screens reach the markup" {
+  layout = [Container(:fixed(100)).from(300, :fixed(200)).from(5000, :fixed(400))]
+  markup = picture(ann, layout, Options { screens: Screens { min: 200, max: 6000 } }).markup
+  for tag in start_tags(markup)[1..] {
+    expect value_of(tag, "sizes") == "(min-width: 5000px) 400px, (min-width: 300px) 200px, 100px"
+  }
+}
+
+test "the img loads as the caller asked" {
+  loading = each(Loading.all)
+  img = start_tags(picture(ann, [], Options { loading }).markup)[2]
+  expect img.get("loading") == if loading == :lazy { "lazy" } else { none }
+  expect img.get("fetchpriority") == if loading == :priority { "high" } else { none }
+}
+
+test "every address leads from the page to its file" {
+  (base_url, folder) = each(
+    ("/img", "https://site.test/img/"),
+    ("", "https://site.test/blog/"),
+    (",my photos/", "https://site.test/blog/,my%20photos/"),
+    ("https://cdn.test/q_80,f&g", "https://cdn.test/q_80,f&g/"),
+  )
+
+  name = each("team/ann", "data:a, b?c#d", "%2e%2e/é")
+  formats = each(List<Format>(), [:avif, :webp]) + [each(Format.all)]
+  found = picture(Image { ..ann, name, formats }, [Container(:fixed(48))], Options { base_url })
+  elements = start_tags(found.markup)[1..]
+  addresses = elements.flat_map(tag => read_srcset(value_of(tag, "srcset"))).map(one => one.url)
+  expect addresses.size == found.files.size
+  expect elements[elements.size - 1].get("src") == addresses[addresses.size - 1]
+
+  for at, file in found.files {
+    fetched = url.resolve("https://site.test/blog/post", addresses[at]) else panic("it's no URL")
+    expect not fetched.has('?') and not fetched.has('#')
+    expect fetched.strip_prefix(folder)?.percent_decode() == file.path
   }
 }
 
