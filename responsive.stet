@@ -6,6 +6,7 @@
 pub module
 
 import ./src/curve
+import ./src/element { written_picture }
 import ./src/image as images
 import ./src/ladder
 import ./src/layout as layouts
@@ -62,6 +63,12 @@ pub fn picture(image: Image, layout: [Container], options: Options = Options {})
   }
 
   claim if succeeds { images.is_in_order(result.files) }
+
+  // The markup is written from those files and sizes, and from all that the caller asked for.
+  claim if succeeds {
+    result.markup
+      == written_picture(tags.children(result.files, result.sizes.text(), image.alt, options))
+  }
 
   // No image is refused without a reason.
   claim succeeds == (ladder_widths.size > 0 and image.can_be_offered_at(ladder_widths))

@@ -3,6 +3,10 @@
 // It's built as text, since an Html literal can't take data in a srcset or a sizes attribute, and
 // only a program may call markup.picture_source.
 
+import ./element {
+  Attribute, Element, written_attribute, written_attributes, written_element, written_elements,
+  written_picture,
+}
 import ./image { File }
 import ./ladder { Ladder }
 import ./layout { Screens }
@@ -25,11 +29,15 @@ const visible_characters = ascii_set_where(c => c is '!'..='~')
 // `files` are grouped by format, narrowest first. The last format is the <img>'s own.
 pub fn picture_element(files: [File], sizes: Sizes, alt: Str, options: Options) -> Text {
   require files.size > 0
+  claim result == written_picture(children(files, sizes.text(), alt, options))
 
   fallback = files[files.size - 1]
   sizes_attribute = attribute("sizes", sizes.text())
   var markup = "<picture>\n"
-  for group in files.chunks_by(file => file.format) {
+  spec expected = children(files, sizes.text(), alt, options)
+  for at, group in files.chunks_by(file => file.format) {
+    invariant markup == "<picture>\n" + written_elements(expected[..at])
+
     format = group[0].format
     choices = attribute("srcset", srcset(group, options.base_url)) + sizes_attribute
     if format == fallback.format {
@@ -43,6 +51,8 @@ pub fn picture_element(files: [File], sizes: Sizes, alt: Str, options: Options) 
 }
 
 fn img_attributes(fallback: File, alt: Str, options: Options) -> Text {
+  claim result == written_attributes(img_details(fallback, alt, options))
+
   var attributes = attribute("alt", alt)
   if not options.class.is_empty() { attributes += attribute("class", options.class) }
 
@@ -58,19 +68,83 @@ fn img_attributes(fallback: File, alt: Str, options: Options) -> Text {
 }
 
 fn attribute(name: Str, value: Str) -> Text {
+  claim result == written_attribute(name, value)
+
   var text = " {name}=\""
   text.add_html_escaped(value)
   text + "\""
 }
 
 fn srcset(files: [File], base_url: Str) -> Text {
+  claim result == candidates(files, base_url)
+
   files.map(file => "{url(file, base_url)} {file.width}w").join(", ")
 }
 
 // In a srcset, a space would end the address, and a comma at its start would be skipped.
 fn url(file: File, base_url: Str) -> Text {
+  claim result == address(file, base_url)
+
   var folder = base_url.percent_encode(keep: visible_characters)
   if folder.starts_with(",") { folder.insert(0, "./") }
   if not folder.is_empty() and not folder.ends_with("/") { folder.push('/') }
   folder + file.path.percent_encode(keep: path_characters)
+}
+
+// The rest is never built. It says what the markup has to hold.
+
+// The elements inside the <picture>, one for each run of files that have the same format.
+pub spec fn children(files: [File], sizes: [u8], alt: [u8], options: Options) -> [Element] {
+  fallback = files.last() else return []
+  files.chunks_by(file => file.format).map(group => child(group, fallback, sizes, alt, options))
+}
+
+spec fn child(group: [File], fallback: File, sizes: [u8], alt: [u8], options: Options) -> Element {
+  format = (group.first() else fallback).format
+  choices = [
+    Attribute { name: "srcset", value: candidates(group, options.base_url) },
+    Attribute { name: "sizes", value: sizes },
+  ]
+
+  if format == fallback.format {
+    Element { name: "img", attributes: img_details(fallback, alt, options) + choices }
+  } else {
+    Element {
+      name: "source",
+      attributes: [Attribute { name: "type", value: format.media_type }] + choices,
+    }
+  }
+}
+
+spec fn img_details(fallback: File, alt: [u8], options: Options) -> [Attribute] {
+  [Attribute { name: "alt", value: alt }]
+    + (if options.class.size > 0 {
+      [Attribute { name: "class", value: options.class }]
+    } else {
+      []
+    })
+    + [Attribute { name: "width", value: signed_decimal(fallback.width) }]
+    + [Attribute { name: "height", value: signed_decimal(fallback.height) }]
+    + (match options.loading {
+      :lazy => [Attribute { name: "loading", value: "lazy" }]
+      :eager => []
+      :priority => [Attribute { name: "fetchpriority", value: "high" }]
+    })
+    + [Attribute { name: "src", value: address(fallback, options.base_url) }]
+}
+
+spec fn candidates(files: [File], base_url: [u8]) -> [u8] {
+  files.map(file => address(file, base_url) + " " + signed_decimal(file.width) + "w").join(", ")
+}
+
+spec fn address(file: File, base_url: [u8]) -> [u8] {
+  folder_address(base_url) + file.path.percent_encoded(path_characters, false)
+}
+
+spec fn folder_address(base_url: [u8]) -> [u8] {
+  encoded = base_url.percent_encoded(visible_characters, false)
+  if encoded.size == 0 { return [] }
+  (if encoded[0] == ',' { "./" } else { "" })
+    + encoded
+    + (if encoded[encoded.size - 1] == '/' { "" } else { "/" })
 }
