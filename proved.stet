@@ -3,11 +3,13 @@
 import ./responsive {
   Container, Density, File, Format, Image, Options, Px, Side, Sizes, columns, picture,
 }
+import ./src/element { a_picture_reads_back, reads_as_picture }
 import ./src/image { is_inside_folder }
 import ./src/ladder { is_taken }
 import ./src/layout { Exact, content_width, described_width }
 import ./src/length { a_pixel_is_shown }
 import ./src/sizes { first_match }
+import ./src/tags { children }
 
 // A browser finds its condition, and then chooses among the files of one format. Whichever file it
 // takes is sharp and not wasteful.
@@ -76,6 +78,17 @@ pub proof fn a_visible_image_gets_files(
   sizes = Sizes(layout, options.screens)
   if first_match(sizes.ranges, screen) is some(at) {
     a_pixel_is_shown(sizes.ranges[at].width, screen, shown)
+  }
+}
+
+// No name, description, class or address can add a tag or an attribute, or leave one open.
+pub proof fn no_text_breaks_the_markup(image: Image, layout: [Container], options: Options) {
+  claim if picture(image, layout, options) returns found {
+    reads_as_picture(found.markup, children(found.files, found.sizes.text(), image.alt, options))
+  }
+
+  if picture(image, layout, options) returns found {
+    a_picture_reads_back(children(found.files, found.sizes.text(), image.alt, options))
   }
 }
 

@@ -4,8 +4,8 @@
 // only a program may call markup.picture_source.
 
 import ./element {
-  Attribute, Element, written_attribute, written_attributes, written_element, written_elements,
-  written_picture,
+  Attribute, Element, are_well_named, written_attribute, written_attributes, written_element,
+  written_elements, written_picture,
 }
 import ./image { File }
 import ./ladder { Ladder }
@@ -95,11 +95,15 @@ fn url(file: File, base_url: Str) -> Text {
 
 // The elements inside the <picture>, one for each run of files that have the same format.
 pub spec fn children(files: [File], sizes: [u8], alt: [u8], options: Options) -> [Element] {
+  claim every element in result { element.is_well_named() }
+
   fallback = files.last() else return []
   files.chunks_by(file => file.format).map(group => child(group, fallback, sizes, alt, options))
 }
 
 spec fn child(group: [File], fallback: File, sizes: [u8], alt: [u8], options: Options) -> Element {
+  claim result.is_well_named()
+
   format = (group.first() else fallback).format
   choices = [
     Attribute { name: "srcset", value: candidates(group, options.base_url) },
@@ -117,6 +121,8 @@ spec fn child(group: [File], fallback: File, sizes: [u8], alt: [u8], options: Op
 }
 
 spec fn img_details(fallback: File, alt: [u8], options: Options) -> [Attribute] {
+  claim are_well_named(result)
+
   [Attribute { name: "alt", value: alt }]
     + (if options.class.size > 0 {
       [Attribute { name: "class", value: options.class }]
@@ -138,7 +144,21 @@ spec fn candidates(files: [File], base_url: [u8]) -> [u8] {
 }
 
 spec fn address(file: File, base_url: [u8]) -> [u8] {
-  folder_address(base_url) + file.path.percent_encoded(path_characters, false)
+  // A srcset is split at whitespace, and the commas at either end of an address are dropped.
+  claim every c in result { c is '!'..='~' }
+  claim if file.path.size > 0 {
+    result.size > 0 and result[0] != ',' and result[result.size - 1] != ','
+  }
+
+  folder_address(base_url) + path_address(file.path)
+}
+
+spec fn path_address(path: [u8]) -> [u8] {
+  // A server decodes it to the same path, and it can't start a scheme, a query or a fragment.
+  claim result.percent_decoded(false) == some(path)
+  claim every c in result { c is not (':' | '?' | '#' | '\\' | ',') }
+
+  path.percent_encoded(path_characters, false)
 }
 
 spec fn folder_address(base_url: [u8]) -> [u8] {
