@@ -4,7 +4,7 @@ import ./responsive {
   Container, Density, File, Format, Image, Options, Px, Side, Sizes, columns, picture,
 }
 import ./src/element { a_picture_reads_back, reads_as_picture }
-import ./src/image { is_inside_folder }
+import ./src/image { is_in_order, is_inside_folder }
 import ./src/ladder { is_taken }
 import ./src/layout { Exact, content_width, described_width }
 import ./src/length { a_pixel_is_shown }
@@ -89,6 +89,65 @@ pub proof fn no_text_breaks_the_markup(image: Image, layout: [Container], option
 
   if picture(image, layout, options) returns found {
     a_picture_reads_back(children(found.files, found.sizes.text(), image.alt, options))
+  }
+}
+
+// Each element offers one run of files. Every file is offered once, no element is hidden behind one
+// of the same format or one that every browser reads, and the one <img> comes last.
+pub proof fn every_element_gets_its_turn(image: Image, layout: [Container], options: Options) {
+  claim if picture(image, layout, options) returns found {
+    runs = found.files.chunks_by(file => file.format)
+    elements = children(found.files, found.sizes.text(), image.alt, options)
+    runs.size > 0 and runs.flat_map(run => run) == found.files and every at, run in runs {
+      (elements[at].name == "img") == (at == runs.size - 1)
+        and (every file in run { file.format == run[0].format })
+        and every earlier in 0..at {
+          runs[earlier][0].format != run[0].format and not runs[earlier][0].format.is_universal
+        }
+    }
+  }
+
+  if picture(image, layout, options) returns found {
+    runs_of_ordered_files(found.files)
+    runs = found.files.chunks_by(file => file.format)
+    elements = children(found.files, found.sizes.text(), image.alt, options)
+    prove found.files.size > 0
+    prove every run in runs { image.formats.has(run[0].format) }
+    prove every a in image.formats {
+      every b in image.formats { Int(a) >= Int(b) or not a.is_universal }
+    }
+
+    prove every at, run in runs {
+      (run[0].format == found.files[found.files.size - 1].format) == (at == runs.size - 1)
+    }
+
+    prove every at, run in runs { (elements[at].name == "img") == (at == runs.size - 1) }
+  }
+}
+
+proof fn runs_of_ordered_files(files: [File]) {
+  require is_in_order(files)
+  decreases files.size
+
+  spec runs = files.chunks_by(file => file.format)
+  claim runs.flat_map(run => run) == files
+  claim every run in runs {
+    files.has(run[0]) and every file in run { file.format == run[0].format }
+  }
+
+  claim every at, run in runs {
+    every earlier in 0..at { Int(runs[earlier][0].format) < Int(run[0].format) }
+  }
+
+  claim if files.last() is some(last) { runs[runs.size - 1][0].format == last.format }
+
+  if runs.first() is some(first) {
+    rest = files[first.size..]
+    runs_of_ordered_files(rest)
+    prove runs == [first] + rest.chunks_by(file => file.format)
+    prove every file in first { file.format == files[0].format }
+    prove rest.size == 0 or rest[0].format != files[0].format
+    prove every file in rest { Int(files[0].format) < Int(file.format) }
   }
 }
 
