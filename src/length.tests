@@ -1,3 +1,5 @@
+import ./browser { read_sizes }
+
 test "a length is written in its shortest form" {
   expect Length { px: 384 }.text() == "384px"
   expect Length {}.text() == "0px"
@@ -8,4 +10,18 @@ test "a length is written in its shortest form" {
 
 test "a negative length stays inside calc, as a browser would skip a bare one" {
   expect Length { px: -0.01 }.text() == "calc(0vw - 0.01px)"
+}
+
+type Share = Vw where 0 <= it <= 100
+type Offset = Pixels where -1_000_000 <= it <= 1_000_000
+
+// The ladder is chosen for the exact length, so being within a pixel isn't enough here.
+test "a length's text loses no digit" (vw: Share, px: Offset, screen: Px) {
+  (_, declared) = read_sizes(Length { vw, px }.text(), F64(screen))
+  expect (declared - max(0.0, F64(vw) * F64(screen) / 100.0 + F64(px))).abs() < 1e-9
+}
+
+test "the smallest parts of a length are written" {
+  expect Length { vw: 50, px: 0.01 }.text() == "calc(50vw + 0.01px)"
+  expect Length { vw: 0.0001, px: 100 }.text() == "calc(0.0001vw + 100px)"
 }

@@ -77,3 +77,16 @@ test "a browser reaches every entry in the text" (layout: List<Container>, scree
   expect attribute.split(',').count() == sizes.ranges.size
   for at, range in sizes.ranges { expect read_sizes(attribute, F64(range.screens.min)).0 == at }
 }
+
+test "a browser reads each range's own length, up to both of its ends" (
+  layout: List<Container>,
+  screens: Screens,
+) {
+  sizes = Sizes(layout, screens)
+  attribute = sizes.text()
+  for at, range in sizes.ranges {
+    for screen in [F64(range.screens.min), F64(range.screens.max)] {
+      expect read_sizes(attribute, screen) == (at, read_sizes(range.width.text(), screen).1)
+    }
+  }
+}
