@@ -1,13 +1,10 @@
 // The harms that a user is safe from, stated of the calls that a user makes.
 
-import ./responsive {
-  Container, Density, File, Format, Image, Options, Px, Side, Sizes, columns, picture,
-}
+import ./responsive { Container, Density, File, Format, Image, Options, Px, Side, columns, picture }
 import ./src/element { a_picture_reads_back, reads_as_picture }
 import ./src/image { is_in_order, is_inside_folder }
 import ./src/ladder { is_taken }
 import ./src/layout { Exact, content_width, described_width }
-import ./src/length { a_pixel_is_shown }
 import ./src/sizes { first_match }
 import ./src/tags { children }
 
@@ -34,8 +31,12 @@ pub proof fn a_browser_takes_a_suitable_file(
 
   if picture(image, layout, options) returns found {
     widths = options.ladder.widths(found.sizes, image.width)
+
+    // Every format has the whole ladder, so a browser chooses as it would from the ladder itself.
     prove every file in found.files {
       every width in widths { widths_in(found.files, file.format).has(width) }
+    } by {
+      has_every_width(image, widths, found.files, file.format)
     }
 
     if first_match(found.sizes.ranges, screen) is some(at) {
@@ -62,6 +63,11 @@ spec fn widths_in(files: [File], format: Format) -> [Side] {
   files.filter(file => file.format == format).map(file => file.width)
 }
 
+proof fn has_every_width(image: Image, widths: [Side], files: [File], format: Format) {
+  require image.is_offered_at(widths, files), image.formats.has(format)
+  claim every width in widths { widths_in(files, format).has(width) }
+}
+
 // An image that's a pixel wide on some supported screen isn't refused as never visible.
 pub proof fn a_visible_image_gets_files(
   image: Image,
@@ -74,11 +80,6 @@ pub proof fn a_visible_image_gets_files(
   require options.screens.has(screen), shown.numerator >= Px(1).units * shown.denominator
 
   claim not picture(image, layout, options) fails :never_visible
-
-  sizes = Sizes(layout, options.screens)
-  if first_match(sizes.ranges, screen) is some(at) {
-    a_pixel_is_shown(sizes.ranges[at].width, screen, shown)
-  }
 }
 
 // No name, description, class or address can add a tag or an attribute, or leave one open.
@@ -187,13 +188,7 @@ proof fn longer_parts(name: [u8], ending: [u8]) {
   }
 
   end = name.find_or_end('/')
-  if end < name.size {
-    longer_parts(name[end + 1..], ending)
-    prove name + ending == name[..end] + ['/'] + (name[end + 1..] + ending)
-    parts_join(name[..end], '/', name[end + 1..] + ending)
-  } else {
-    parts_one(name + ending, '/')
-  }
+  if end < name.size { longer_parts(name[end + 1..], ending) }
 }
 
 // However a row of a grid is split in two, the parts and the gap between them fill it exactly, as

@@ -63,9 +63,6 @@ pub proof fn a_picture_reads_back(children: [Element]) {
   require every child in children { child.is_well_named() }
   claim reads_as_picture(written_picture(children), children)
 
-  markup.after_tag_name("", "picture")
-  markup.after_closing_bracket("<picture", "picture")
-  markup.after_text("<picture>", "\n")
   elements_read_back("<picture>\n", ["picture"], children)
   markup.after_end_tag("<picture>\n" + written_elements(children), "picture")
 }
@@ -100,14 +97,12 @@ proof fn an_element_reads_back(
   spec html = before + written_element(element)
   claim ends_in_text(html) and has_read(html, tags + [element.name], read + element.attributes)
 
-  markup.after_text(before, "  ")
   markup.after_tag_name(before + "  ", element.name)
   opened = before + "  " + "<" + element.name
   attributes_read_back(opened, element.name, tags, read, element.attributes)
   filled = opened + written_attributes(element.attributes)
   markup.after_closing_bracket(filled, element.name)
   markup.after_text(filled + ">", "\n")
-  prove html == filled + ">" + "\n"
 }
 
 proof fn attributes_read_back(

@@ -89,15 +89,11 @@ pub fn Image.files(self, widths: [Side]) -> List<File> fails Problem {
   for format_at, format in formats {
     invariant every done in formats[..format_at] { has_widths(files, done, widths) }
     invariant every file in files { @is_resized_to(file) and widths.has(file.width) }
-    invariant if is_ascending(widths) { is_in_order(files) }
     invariant every file in files {
       format_at > 0 and Int(file.format) <= Int(formats[format_at - 1])
     }
 
     for width_at, width in widths {
-      invariant has_widths(files, format, widths[..width_at])
-      invariant every file in files { @is_resized_to(file) and widths.has(file.width) }
-      invariant if is_ascending(widths) { is_in_order(files) }
       invariant if is_ascending(widths) {
         every file in files {
           Int(file.format) < Int(format)

@@ -55,9 +55,3 @@ internal spec fn Length.is_within_a_pixel(self, screen: Px, width: Exact) -> Boo
   error = @parts_at(screen) * width.denominator - width.numerator * whole_screen
   width.denominator > 0 and error.abs() < parts_per_pixel * width.denominator
 }
-
-pub proof fn a_pixel_is_shown(declared: Length, screen: Px, width: Exact) {
-  require declared.is_within_a_pixel(screen, width)
-  require width.numerator >= Px(1).units * width.denominator
-  claim declared.parts_at(screen) > 0
-}
