@@ -73,14 +73,27 @@ A length is a `Px`: from 0 to 1,000,000 CSS pixels, with up to two decimals. `Px
 `picture` fails with a `Problem` if the name isn't a relative path that stays in its folder, if there's no format or more than one of `:jpeg`, `:png` and `:gif`, if a file would be too large for its format, or if no supported screen shows the image.
 
 ## What's proved
-These hold for every layout, whenever a call returns:
-- The declared width is within a pixel of the layout's exact width, at every supported screen width, in steps of a hundredth of a pixel.
-- No width condition is hidden: each is the first to match on some supported screen.
-- No file is wider or taller than the source.
-- On each supported screen and density, the ladder has a width that's enough, with at most `spare_percent` over. "Enough" is the declared width times the density, rounded up, or the source's width if that's less. Each format gets a file at each width.
-- The list of formats has no repeats, and nothing after a format that every browser reads.
+These hold for every layout, image and set of options, whenever a call returns. The claims are on `picture` and `Sizes.new`, and in proved.stet.
+- **Widths.** The declared width is within a pixel of the layout's exact width, at every supported screen width, in steps of a hundredth of a pixel. `columns`, `Container` and `from` keep all that they're given.
+- **Conditions.** No width condition is hidden: each is the first to match on some supported screen. No element comes after one of the same format, or after one that the table of formats says every browser reads. The one `<img>` is last.
+- **The file that a browser takes.** Suppose that it takes the narrowest file that's at least the declared width times its density, or else the widest. On each supported screen where the declared width is above 0, at each of the ladder's densities and in every format, that file is that wide or as wide as the source. It's at most `spare_percent` wider than the fewest whole pixels that would do.
+- **Files.** They're the image in each of its formats at each width of the ladder, once each. None is wider or taller than the source, or than the table of formats allows. Each has the source's shape, to the nearest row and with at least one.
+- **Paths.** No two are the same. None has a drive letter, a backslash, a NUL, or a part that's empty, `.` or `..`. This is about the path's text, and says nothing of links inside your folder.
+- **Markup.** It offers exactly those files, each with its width and under `base_url`. Every element has the result's `sizes`, and the `<img>` has your `alt`, `class` and `loading`.
+- **Escaping.** Whatever the text, std's model of a browser's tokenizer finds just those tags and attributes. No address has whitespace, or a comma at either end, to upset a `srcset`. The part that comes from a file's path decodes back to that path.
+- **Refusals.** An image is refused if its name, its formats or a file's size breaks the rules under Options, or if the ladder is empty, and never otherwise. The ladder isn't empty if the image is at least a pixel wide on some supported screen.
+
+The layout's exact width is defined by `described_width`, in src/layout.stet. The proofs assume the claims of std and big.
 
 ## What's only tested
-- Writing those results as HTML. The tests parse the markup, and check its widths against a separate model of layout, its addresses against the files, and its escaping. It hasn't been tried in a real browser.
-- That no shorter ladder would do, that files keep the source's shape, and which images are refused.
-- That valid input never causes a panic. A few internal ranges are checked at run time.
+- **Writing `sizes` as CSS.** The proofs about widths, conditions and the file that a browser takes are about the numbers in `Sizes`. The tests read its text back, and compare it with those numbers and with a separate model of layout.
+- **The table of formats:** each one's extension, media type and longest side, and which ones every browser reads.
+- That an address resolves, from a page, to its file under `base_url`.
+- That no shorter ladder would do, and that an image that no screen shows gets no files.
+- The defaults, and which of `bad_name`, `no_formats`, `hidden_format` and `too_large_for` a refused image gets.
+- That a call with valid input ends, and doesn't panic.
+
+Nothing has been tried in a real browser, which is free to choose a file in another way.
+
+## What's checked at run time
+The limits on a length, a grid, `Screens`, `Ladder` and an image's sides are checked as you build those values, and breaking one panics. So are a few internal ranges, which only a bug here could break.

@@ -182,7 +182,7 @@ fn stays_in_folder(name: Str) -> Bool {
     and name.split('/').all(part => part != "" and part != "." and part != "..")
 }
 
-// Whether a path leads down from a folder at every step, on any system.
+// Whether a path leads down from a folder at every step, with no drive letter or backslash.
 pub spec fn is_inside_folder(path: [u8]) -> Bool {
   not (path.size >= 2 and path[0] is 'a'..='z' | 'A'..='Z' and path[1] == ':')
     and not path.has('\\')
