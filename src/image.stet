@@ -182,9 +182,10 @@ fn stays_in_folder(name: Str) -> Bool {
     and name.split('/').all(part => part != "" and part != "." and part != "..")
 }
 
-// Whether a path leads down from a folder at every step, with no drive letter or backslash.
+// Whether a path leads down from a folder at every step, with no drive or backslash. To Windows,
+// any one character before a colon is a drive.
 pub spec fn is_inside_folder(path: [u8]) -> Bool {
-  not (path.size >= 2 and path[0] is 'a'..='z' | 'A'..='Z' and path[1] == ':')
+  not (path.first() is some(lead) and path.get(utf8_width(lead)) == ':')
     and not path.has('\\')
     and not path.has(0)
     and every part in path.parts('/') { part.size > 0 and part != "." and part != ".." }

@@ -105,6 +105,10 @@ test "a drive needn't be a letter" {
   expect Image { ..harbor, name: each("9:30", "_:x", "é:x") }.files([400]) fails :bad_name
 }
 
+test "no name starts with a drive" (drive: Char, rest: Text) {
+  expect Image { ..harbor, name: "{drive}:{rest}" }.files([400]) fails :bad_name
+}
+
 test "an unusual name is kept as it is" {
   name = each("a", "café, 10:30", "v1..2/.cover", "50% <off>")
   expect Image { ..harbor, name }.files([400])[0].path == "{name}-400.jpg"
