@@ -21,5 +21,5 @@
 - A browser is taken to choose the narrowest file that's at least the declared width times its density, or else the widest. So a need is rounded up to a whole pixel: `333.33px` gets files of 334 and 667.
 - Formats are offered as AVIF, then WebP, then JPEG, PNG or GIF, whatever order they're given in. The last goes in the `<img>`, whose `src`, `width` and `height` are its widest file's.
 - A file's path is `NAME-WIDTH.EXTENSION`. Its height is rounded to the nearest row, and is at least 1.
-- A name is refused if it has a drive letter, a backslash, a NUL, or a part that's empty, `.` or `..`.
+- A name is refused if it has a drive, a backslash, a NUL, or a part that's empty, `.` or `..`. As on Windows, any one character and a colon at its start are a drive, so "9:30" is refused.
 - A name is a path, and is percent-encoded in the markup. `base_url` is already an address, so only its spaces, control characters and non-ASCII characters are encoded. It may name any host.

@@ -175,7 +175,7 @@ fn Image.height_at(self, width: Side) -> Side {
 fn stays_in_folder(name: Str) -> Bool {
   claim result == is_inside_folder(name)
 
-  has_drive = name.get(1) == ':' and name[0].is_letter()
+  has_drive = name.bytes.decode_char(0) is some((_, size)) and name.get(size) == ':'
   not has_drive
     and not name.has('\\')
     and not name.bytes.has(0)

@@ -110,6 +110,6 @@ test "no name starts with a drive" (drive: Char, rest: Text) {
 }
 
 test "an unusual name is kept as it is" {
-  name = each("a", "café, 10:30", "v1..2/.cover", "50% <off>")
+  name = each("a", "café, 10:30", "10:30", "talks/9:30", "v1..2/.cover", "50% <off>")
   expect Image { ..harbor, name }.files([400])[0].path == "{name}-400.jpg"
 }
