@@ -52,6 +52,12 @@ test "an image that no screen shows is refused" {
   expect picture(ann, [Container(:max_width(30)), Container(:padding(16))]) fails :never_visible
 }
 
+test "a tall image is refused if its file couldn't be written and read back" {
+  (format, height) = each((Format.avif, 40_000), (:jpeg, 65_535), (:png, 1_000_001))
+  infographic = Image { ..ann, height, formats: [format] }
+  expect picture(infographic, []) fails :too_large_for(refused) and refused == format
+}
+
 fn start_tags(markup: Str) -> List<html.Tag> {
   html.tokens(markup).filter_map(token => if token is :start(tag) { tag } else { none })
 }
