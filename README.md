@@ -70,7 +70,7 @@ A length is a `Px`: from 0 to 1,000,000 CSS pixels, with up to two decimals. `Px
 | `loading` | `:lazy` | Or `:eager`, or `:priority` for a page's main image |
 | `class` | `""` | The `<img>`'s class |
 
-`picture` fails with a `Problem` if the name isn't a relative path that stays in its folder, if there's no format or more than one of `:jpeg`, `:png` and `:gif`, if a file would be too large for its format, or if no supported screen shows the image.
+`picture` fails with a `Problem` if the name isn't a relative path that stays in its folder, if there's no format or more than one of `:jpeg`, `:png` and `:gif`, if a file would be too large for its format, or if no supported screen shows the image. A file's side can be up to 32,768 pixels in AVIF, 16,383 in WebP, 65,500 in JPEG, 1,000,000 in PNG and 65,535 in GIF, which is what their usual libraries will write and read back.
 
 ## What's proved
 These hold for every layout, image and set of options, whenever a call returns. The claims are on `picture` and `Sizes.new`, and in proved.stet.
@@ -87,7 +87,7 @@ The layout's exact width is defined by `described_width`, in src/layout.stet. Th
 
 ## What's only tested
 - **Writing `sizes` as CSS.** The proofs about widths, conditions and the file that a browser takes are about the numbers in `Sizes`. The tests read its text back, and compare it with those numbers and with a separate model of layout.
-- **The table of formats:** each one's extension, media type and longest side, and which ones every browser reads.
+- **The table of formats:** each one's extension, media type and longest side, and which ones every browser reads. test/real_codecs.py tries each longest side on a real codec, where libgd is installed.
 - That an address resolves, from a page, to its file under `base_url`.
 - That no shorter ladder would do, and that an image that no screen shows gets no files.
 - The defaults, and which of `bad_name`, `no_formats`, `hidden_format` and `too_large_for` a refused image gets.

@@ -197,7 +197,7 @@ test "the markup offers exactly the files, whatever the text" (word: Text, alt: 
   }
 }
 
-test "extreme numbers still give a picture" (
+test "extreme numbers still give a picture, if its files fit their format" (
   layout: List<Container>,
   screens: Screens,
   density: Density,
@@ -206,6 +206,14 @@ test "extreme numbers still give a picture" (
 ) {
   options = Options { screens, ladder: Ladder { densities: [1, density] } }
   image = Image { ..ann, width, height, formats: [:png] }
-  files = picture(image, layout + [Container(:min_width(1))], options).files
+  shown = layout + [Container(:min_width(1))]
+  widest = options.ladder.widths(Sizes(shown, screens), width).last() else panic("it's visible")
+  tallest = height.mul_div(widest, width, :half_up) else panic("it's no taller than the source")
+  if max(widest, tallest) > 1_000_000 {
+    expect picture(image, shown, options) fails :too_large_for(:png)
+    return
+  }
+
+  files = picture(image, shown, options).files
   expect files.size > 0 and files.all(file => file.width <= width and file.height <= height)
 }

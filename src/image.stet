@@ -3,12 +3,13 @@
 import ./ladder { Side }
 
 // A browser takes the first format that it can read, so the least widely read come first.
-// Every browser reads a universal one. `max_side` is the most pixels that a side can have.
+// Every browser reads a universal one. `max_side` is the most pixels that a side can have, for the
+// format's usual library to write the file and read it back. That may be less than a header holds.
 pub table Format | extension: Str | media_type: Str | is_universal: Bool | max_side: Int {
-  avif           | "avif"         | "image/avif"    | false              | 65_536
+  avif           | "avif"         | "image/avif"    | false              | 32_768
   webp           | "webp"         | "image/webp"    | false              | 16_383
-  jpeg           | "jpg"          | "image/jpeg"    | true               | 65_535
-  png            | "png"          | "image/png"     | true               | 0x7fff_ffff
+  jpeg           | "jpg"          | "image/jpeg"    | true               | 65_500
+  png            | "png"          | "image/png"     | true               | 1_000_000
   gif            | "gif"          | "image/gif"     | true               | 65_535
 }
 

@@ -25,13 +25,13 @@ test "a file that its format can't hold is refused" {
   expect Image { ..chart, height: 16_383 }.files([1000]).size == 2
 }
 
-// These are written out from the formats' own standards, and not read from the table.
+// These are written out from the formats' standards and libraries, and not read from the table.
 const standards: List<(Format, Text, Text, Side)> = [
-  (:avif, "avif", "image/avif", 65_536),      // AV1 keeps a side, less 1, in 16 bits
-  (:webp, "webp", "image/webp", 16_383),      // 14 bits
-  (:jpeg, "jpg", "image/jpeg", 65_535),       // 16 bits
-  (:png, "png", "image/png", 2_147_483_647),  // 31 bits
-  (:gif, "gif", "image/gif", 65_535),         // 16 bits
+  (:avif, "avif", "image/avif", 32_768),  // libavif's default imageDimensionLimit
+  (:webp, "webp", "image/webp", 16_383),  // 14 bits
+  (:jpeg, "jpg", "image/jpeg", 65_500),   // libjpeg's JPEG_MAX_DIMENSION
+  (:png, "png", "image/png", 1_000_000),  // libpng's PNG_USER_WIDTH_MAX and PNG_USER_HEIGHT_MAX
+  (:gif, "gif", "image/gif", 65_535),     // 16 bits
 ]
 
 test "each format has its own extension and media type" {
@@ -47,13 +47,11 @@ test "each side can reach its format's limit, and neither can pass it" {
   square = Image { ..harbor, width: longest, height: longest, formats: [format] }
   expect square.files([longest]) succeeds
 
-  // PNG's limit is also the source's.
-  if Side.of(longest + 1) is some(over) {
-    wide = Image { ..square, width: over, height: 1 }
-    expect wide.files([1, over]) fails :too_large_for(refused) and refused == format
-    expect wide.files([1, longest]) succeeds
-    expect Image { ..square, width: 1, height: over }.files([1]) fails :too_large_for(_)
-  }
+  over = Side(longest + 1)
+  wide = Image { ..square, width: over, height: 1 }
+  expect wide.files([1, over]) fails :too_large_for(refused) and refused == format
+  expect wide.files([1, longest]) succeeds
+  expect Image { ..square, width: 1, height: over }.files([1]) fails :too_large_for(_)
 }
 
 test "every set of formats is accepted, unless it has two that every browser reads" {

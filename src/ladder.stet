@@ -5,7 +5,7 @@ import ./layout { Px }
 import ./length { Density, Length }
 import ./sizes { Sizes }
 
-// The pixels along one side of an image. The limit is PNG's, the highest of any format here.
+// The pixels along one side of an image. The limit is that of a PNG's header.
 pub type Side = Int where 1 <= it <= 0x7fff_ffff
 
 // What the files have to provide.
