@@ -3,6 +3,7 @@
 # has to be written and read back whole. libgd gives one interface to libavif, libwebp, libjpeg,
 # libpng and its own GIF codec. Without it, this is skipped.
 
+import ast
 import ctypes
 import ctypes.util
 import os
@@ -45,8 +46,9 @@ def reads_back(format, width, height):
 
 
 gd = ctypes.CDLL(ctypes.util.find_library("gd") or skip("libgd isn't installed"))
-table = subprocess.check_output(["stet", "run", "test/limits/main.stet"], text=True)
-limits = {format: int(side) for format, side in map(str.split, table.splitlines())}
+query = "Format.all.map(format => (format.name, format.max_side))"
+printed = subprocess.check_output(["stet", "eval", "responsive.stet", query], text=True)
+limits = dict(ast.literal_eval(printed.rpartition("=>")[2].strip()))
 assert limits, "no formats were printed"
 
 for format in limits:
