@@ -12,6 +12,10 @@ test "a negative length stays inside calc, as a browser would skip a bare one" {
   expect Length { px: -0.01 }.text() == "calc(0vw - 0.01px)"
 }
 
+test "the most negative length can be written" {
+  expect Length { px: Pixels.units(Int.min_value()) }.text() == "calc(0vw - 92233720368547758.08px)"
+}
+
 type Share = Vw where 0 <= it <= 100
 type Offset = Pixels where -1_000_000 <= it <= 1_000_000
 
