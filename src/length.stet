@@ -16,6 +16,8 @@ pub data Length { vw: Vw = 0, px: Pixels = 0 } where vw >= 0
 
 pub Length is Shown {
   fn text(self) -> Text {
+    claim never panics
+
     share = "{@vw.text().without_trailing_zeros()}vw"
     pixels = "{@px.abs().text().without_trailing_zeros()}px"
     if @vw == 0 and @px >= 0 { return pixels }
