@@ -19,7 +19,7 @@ pub Length is Shown {
     claim never panics
 
     share = "{@vw.text().without_trailing_zeros()}vw"
-    pixels = "{@px.abs().text().without_trailing_zeros()}px"
+    pixels = "{@px.text().without_trailing_zeros().trim_prefix("-")}px"
     if @vw == 0 and @px >= 0 { return pixels }
     if @px == 0 { return share }
     "calc({share} {if @px < 0 { "-" } else { "+" }} {pixels})"
