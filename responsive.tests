@@ -43,6 +43,18 @@ test "columns are one wide with no gap, unless the caller says otherwise" {
   expect Sizes([Container(columns(4))]).text() == "25vw"
 }
 
+test "what a caller leaves out is as README.md says" {
+  screens = Screens { min: 320, max: 3840 }
+  ladder = Ladder { densities: [1, 2], spare_percent: 25 }
+  expect Options {} == Options { base_url: "/", screens, ladder, loading: :lazy, class: "" }
+  expect Screens {} == screens and Ladder {} == ladder
+  expect Sizes([]) == Sizes([], screens)
+
+  // The source is wide enough that it doesn't cut the ladder short.
+  poster = Image { ..ann, width: 9000 }
+  expect picture(poster, []) == picture(poster, [], Options {})
+}
+
 test "one format needs no source element" {
   markup = picture(Image { ..ann, formats: [each(Format.all)] }, []).markup
   expect start_tags(markup).map(tag => tag.name) == ["picture", "img"]
