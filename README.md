@@ -54,7 +54,7 @@ The first container is inside the screen, each of the others is inside the one b
 | `:padding(16)` | 16 pixels narrower on each side |
 | `:beside(300)` | what's left beside 300 pixels, such as a sidebar and its gap |
 | `:max_width(1200)`, `:min_width(200)` | no wider, or no narrower, than that |
-| `:fixed(48)` | 48 pixels wide. Use `:fixed(0)` where the image is hidden |
+| `:fixed(48)` | 48 pixels wide. Where the image is hidden, use `:fixed(0)` in the last container, since content can overflow an outer one |
 | `columns(12, gap: 24, span: 8)` | 8 of 12 equal columns, and the gaps between them |
 
 For 40%, write `columns(100, span: 40)`. For the first track of `2fr 1fr` with a gap of 24, nest `columns(3, span: 2)` inside `:beside(24)`.

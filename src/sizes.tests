@@ -39,6 +39,12 @@ test "an image that's squeezed out has no width" {
   expect Sizes([Container(:beside(400))]).text() == "(min-width: 400px) calc(100vw - 400px), 0px"
 }
 
+test "only the last container can hide the image, as content may overflow the others" {
+  hidden_on_phones = Container(:fixed(0)).from(900, :fill)
+  expect Sizes([Container(:fixed(48)), hidden_on_phones]).text() == "(min-width: 900px) 48px, 0px"
+  expect Sizes([hidden_on_phones, Container(:fixed(48))]).text() == "48px"
+}
+
 test "rounding doesn't build up, however deep the nesting" {
   // 0.999 to the power of 500 is 0.6063789…
   expect Sizes(List.filled(500, Container(grid(1000, span: 999)))).text() == "60.6379vw"
