@@ -76,9 +76,9 @@ A length is a `Px`: from 0 to 1,000,000 CSS pixels, with up to two decimals. `Px
 These hold for every layout, image and set of options, whenever a call returns. The claims are on `picture` and `Sizes.new`, and in proved.stet.
 - **Widths.** The declared width is within a pixel of the layout's exact width, at every supported screen width, in steps of a hundredth of a pixel. `columns`, `Container` and `from` keep all that they're given.
 - **Conditions.** No width condition is hidden: each is the first to match on some supported screen. No element comes after one of the same format, or after one that the table of formats says every browser reads. The one `<img>` is last.
-- **The file that a browser takes.** Suppose that it takes the narrowest file that's at least the declared width times its density, or else the widest. On each supported screen where the declared width is above 0, at each of the ladder's densities and in every format, that file is that wide or as wide as the source. It's at most `spare_percent` wider than the fewest whole pixels that would do.
+- **The file that a browser takes.** Suppose that it takes the narrowest file that's at least the declared width times its density, or else the widest. On each supported screen, in the same steps, where the declared width is above 0, at each of the ladder's densities and in every format, that file is that wide or as wide as the source. It's at most `spare_percent` wider than the fewest whole pixels that would do.
 - **Files.** They're the image in each of its formats at each width of the ladder, once each. None is wider or taller than the source, or than the table of formats allows. Each has the source's shape, to the nearest row and with at least one.
-- **Paths.** No two are the same. None has a drive (one character and a colon, at its start), a backslash, a NUL, or a part that's empty, `.` or `..`. This is about the path's text, and says nothing of links inside your folder.
+- **Paths.** No two are the same. None has a drive (one character and a colon, at its start), a backslash, a NUL, or a part that's empty, `.` or `..`. This is about the path's text. It says nothing of links inside your folder, or of names that Windows treats specially, such as `nul.x` or one with a later colon.
 - **Markup.** It offers exactly those files, each with its width and under `base_url`. Every element has the result's `sizes`, and the `<img>` has your `alt`, `class` and `loading`.
 - **Escaping.** Whatever the text, std's model of a browser's tokenizer finds just those tags and attributes. No address has whitespace, or a comma at either end, to upset a `srcset`. The part that comes from a file's path decodes back to that path.
 - **Refusals.** An image is refused if its name, its formats or a file's size breaks the rules under Options, or if the ladder is empty, and never otherwise. The ladder isn't empty if the image is at least a pixel wide on some supported screen.
