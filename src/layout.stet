@@ -3,6 +3,8 @@
 // A layout is a list of containers. The first is inside the screen, each of the others is inside
 // the one before it, and the image fills the last.
 
+import ./stepped { Stepped }
+
 // CSS pixels, in hundredths, since gaps, breakpoints and zoomed screens needn't be whole.
 pub type Pixels = Decimal(2)
 
@@ -30,57 +32,8 @@ pub type Rule =
   | fixed(Px)
   | columns(Columns)
 
-data Breakpoint { min_screen: Px, rule: Rule }
-
 // One box around the image, whose rule may change at breakpoints.
-pub type Container { base: Rule, breakpoints: List<Breakpoint> }
-
-// Returns a container that follows `rule` on every screen.
-pub fn Container.new(rule: Rule) -> Container {
-  claim result.breakpoints.is_empty() and every screen: Px { result.rule_at(screen) == rule }
-
-  Container { base: rule, breakpoints: [] }
-}
-
-// Adds a breakpoint, like `@media (min-width: …)`. The new rule holds from `min_screen` up to the
-// container's next wider breakpoint, whichever of the two was added first.
-pub fn Container.from(take self, min_screen: Px, rule: Rule) -> Container {
-  claim result.base == old @base
-  claim result.breakpoints == old @breakpoints + [Breakpoint { min_screen, rule }]
-  claim every screen: Px {
-    is_overridden = any other in old @breakpoints { min_screen < other.min_screen <= screen }
-    result.rule_at(screen)
-      == if screen < min_screen or is_overridden { (old self).rule_at(screen) } else { rule }
-  }
-
-  @breakpoints.push(Breakpoint { min_screen, rule })
-  self
-}
-
-// Returns the rule of the widest breakpoint that the screen reaches. In a tie, the later one wins.
-internal fn Container.rule_at(self, screen: Px) -> Rule {
-  claim if every breakpoint in @breakpoints { screen < breakpoint.min_screen } {
-    result == @base
-  } else {
-    any at, breakpoint in @breakpoints {
-      is_in_force(@breakpoints, at, screen) and result == breakpoint.rule
-    }
-  }
-
-  var widest: Size? = none
-  for at, breakpoint in @breakpoints {
-    invariant match widest {
-      some(best) => is_in_force(@breakpoints[..at], best, screen)
-      none => every earlier in @breakpoints[..at] { screen < earlier.min_screen }
-    }
-
-    if screen < breakpoint.min_screen { continue }
-    if widest is some(best) and breakpoint.min_screen < @breakpoints[best].min_screen { continue }
-    widest = at
-  }
-
-  if widest is some(best) { @breakpoints[best].rule } else { @base }
-}
+pub type Container = Stepped<Rule>
 
 // A range of screen widths, which includes both ends.
 pub data Screens { min: Px = 320, max: Px = 3840 } where min <= max
@@ -92,29 +45,9 @@ pub fn before_next_breakpoint(layout: [Container], screens: Screens) -> Screens 
   claim result.min == screens.min and result.max <= screens.max
   claim every container in layout { container.is_steady(result) }
 
-  var last = screens.max
-  for container in layout {
-    for breakpoint in container.breakpoints {
-      if screens.min < breakpoint.min_screen <= last { last = breakpoint.min_screen - 0.01 }
-    }
-  }
-
-  Screens { min: screens.min, max: last }
-}
-
-// Whether no breakpoint divides these screens.
-internal spec fn Container.is_steady(self, screens: Screens) -> Bool {
-  every breakpoint in @breakpoints { not (screens.min < breakpoint.min_screen <= screens.max) }
-}
-
-spec fn is_in_force(breakpoints: [Breakpoint], at: Int, screen: Px) -> Bool {
-  breakpoints.get(at) is some(chosen)
-    and chosen.min_screen <= screen
-    and every other_at, other in breakpoints {
-      other.min_screen > screen
-        or other.min_screen < chosen.min_screen
-        or other.min_screen == chosen.min_screen and other_at <= at
-    }
+  var steady = screens
+  for container in layout { steady = container.before_next_breakpoint(steady) }
+  steady
 }
 
 // The rest is never built. It's the layout's meaning, which the claims about widths refer to.
