@@ -5,6 +5,7 @@
 
 pub module
 
+import ./src/crop
 import ./src/curve
 import ./src/element { written_picture }
 import ./src/image as images
@@ -32,6 +33,8 @@ pub type Vw = length.Vw
 pub type Image = images.Image
 pub type Format = images.Format
 pub type File = images.File
+pub type Region = crop.Region
+pub type Offset = crop.Offset
 pub type Side = ladder.Side
 pub type Problem = images.Problem
 
@@ -71,7 +74,8 @@ pub fn picture(image: Image, layout: [Container], options: Options = Options {})
   }
 
   // No image is refused without a reason.
-  claim succeeds == (ladder_widths.size > 0 and image.can_be_offered_at(ladder_widths))
+  claim succeeds
+    == (ladder_widths.size > 0 and image.can_be_offered_at(image.whole_source(), ladder_widths))
   claim (fails :never_visible) == (ladder_widths.size == 0)
 
   sizes = Sizes(layout, options.screens)

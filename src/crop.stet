@@ -79,12 +79,12 @@ fn centered(cut: Side, side: Side, focus: Int?) -> Offset {
 
 // The rest is never built. It says what a crop means.
 
-internal spec fn Region.is_inside(self, width: Int, height: Int) -> Bool {
+pub spec fn Region.is_inside(self, width: Int, height: Int) -> Bool {
   @left + @width <= width and @top + @height <= height
 }
 
 // Whether `region` is the one that this crop asks for.
-internal spec fn Crop.picks(self, region: Region, width: Int, height: Int, focus: Point?) -> Bool {
+pub spec fn Crop.picks(self, region: Region, width: Int, height: Int, focus: Point?) -> Bool {
   match self {
     :whole =>
       region.left == 0 and region.top == 0 and region.width == width and region.height == height

@@ -1,5 +1,6 @@
 // A source image, and the resized files that are made from it.
 
+import ./crop { Crop, Region }
 import ./ladder { Side }
 
 // A browser takes the first format that it can read, so the least widely read come first.
@@ -21,8 +22,8 @@ pub data Image {
   formats: List<Format>,  // those to offer, in any order
 }
 
-// A file to produce, by scaling the whole source to this size.
-pub data File { path: Text, format: Format, width: Side, height: Side }
+// A file to produce, by cutting its region out of the source and scaling that to this size.
+pub data File { path: Text, format: Format, width: Side, height: Side, region: Region }
 
 // Why an image can't be offered.
 pub type Problem =
@@ -68,14 +69,30 @@ internal fn Image.offered_formats(self) -> List<Format> fails Problem {
   formats
 }
 
-// Returns a file for each format and width, in the order that they're offered.
+pub fn Image.whole_source(self) -> Region {
+  Region { left: 0, top: 0, width: @width, height: @height }
+}
+
+// Returns a file of the whole source for each format and width, in the order that they're offered.
 pub fn Image.files(self, widths: [Side]) -> List<File> fails Problem {
   require every width in widths { width <= @width }
   claim if succeeds {
     every file in result { file.width <= @width and file.height <= @height }
   }
 
-  claim succeeds == @can_be_offered_at(widths)
+  @files_of(@whole_source(), widths)
+}
+
+// The same, for one region of the source.
+internal fn Image.files_of(self, region: Region, widths: [Side]) -> List<File> fails Problem {
+  require every width in widths { width <= region.width }
+  claim if succeeds {
+    every file in result {
+      file.region == region and file.width <= region.width and file.height <= region.height
+    }
+  }
+
+  claim succeeds == @can_be_offered_at(region, widths)
   claim never fails :never_visible
   claim if succeeds { @is_offered_at(widths, result) }
   claim if succeeds {
@@ -86,6 +103,7 @@ pub fn Image.files(self, widths: [Side]) -> List<File> fails Problem {
 
   if not stays_in_folder(@name) { fail :bad_name }
   formats = @offered_formats()
+  stem = @stem(region)
   var files = List<File>()
   for format_at, format in formats {
     invariant every done in formats[..format_at] { has_widths(files, done, widths) }
@@ -102,13 +120,21 @@ pub fn Image.files(self, widths: [Side]) -> List<File> fails Problem {
         }
       }
 
-      height = @height_at(width)
+      height = height_at(region, width)
       if max(width, height) > format.max_side { fail :too_large_for(format) }
-      files.push(File { path: "{@name}-{width}.{format.extension}", format, width, height })
+      files.push(File { path: "{stem}-{width}.{format.extension}", format, width, height, region })
     }
   }
 
   files
+}
+
+// Returns how the path of each of a region's files starts.
+fn Image.stem(self, region: Region) -> Text {
+  claim result == @name + @region_label(region)
+
+  if region == @whole_source() { return @name }
+  "{@name}-{region.left}-{region.top}-{region.width}x{region.height}"
 }
 
 // Whether `files` has each of the image's formats at each of the widths.
@@ -116,11 +142,11 @@ pub spec fn Image.is_offered_at(self, widths: [Side], files: [File]) -> Bool {
   every format in @formats { has_widths(files, format, widths) }
 }
 
-// Whether there's no reason to refuse the image, given the widths of its files.
-pub spec fn Image.can_be_offered_at(self, widths: [Side]) -> Bool {
+// Whether there's no reason to refuse the image, given a region and the widths of its files.
+pub spec fn Image.can_be_offered_at(self, region: Region, widths: [Side]) -> Bool {
   is_inside_folder(@name) and @has_usable_formats() and every format in @formats {
     every width in widths {
-      width <= format.max_side and @scaled_height(width) <= format.max_side
+      width <= format.max_side and scaled_height(region, width) <= format.max_side
     }
   }
 }
@@ -131,17 +157,34 @@ spec fn Image.has_usable_formats(self) -> Bool {
   }
 }
 
-// Whether `file` is this image in one of its formats, at a size that the format can hold.
+// Whether `file` is a region of this image in one of its formats, at a size that the format can
+// hold.
 pub spec fn Image.is_resized_to(self, file: File) -> Bool {
   @formats.has(file.format)
-    and file.height == @scaled_height(file.width)
+    and file.height == scaled_height(file.region, file.width)
     and file.width <= file.format.max_side
     and file.height <= file.format.max_side
-    and file.path == @name + "-" + signed_decimal(file.width) + "." + file.format.extension
+    and file.path == @name + @path_ending(file)
 }
 
-spec fn Image.scaled_height(self, width: Int) -> Int {
-  max(1, (2 * @height * width + @width) / (2 * @width))
+pub spec fn Image.path_ending(self, file: File) -> [u8] {
+  @region_label(file.region) + "-" + signed_decimal(file.width) + "." + file.format.extension
+}
+
+pub spec fn Image.region_label(self, region: Region) -> [u8] {
+  if Crop.whole.picks(region, @width, @height, none) { return [] }
+  "-"
+    + signed_decimal(region.left)
+    + "-"
+    + signed_decimal(region.top)
+    + "-"
+    + signed_decimal(region.width)
+    + "x"
+    + signed_decimal(region.height)
+}
+
+spec fn scaled_height(region: Region, width: Int) -> Int {
+  max(1, (2 * region.height * width + region.width) / (2 * region.width))
 }
 
 pub spec fn is_ascending(widths: [Side]) -> Bool {
@@ -164,12 +207,12 @@ spec fn has_widths(files: [File], format: Format, widths: [Side]) -> Bool {
   }
 }
 
-fn Image.height_at(self, width: Side) -> Side {
-  proved require width <= @width
-  claim result <= @height and result == @scaled_height(width)
+fn height_at(region: Region, width: Side) -> Side {
+  proved require width <= region.width
+  claim result <= region.height and result == scaled_height(region, width)
 
-  // However thin the source is, a file needs one row.
-  max(1, (@height * width + @width / 2) / @width)
+  // However thin the region is, a file needs one row.
+  max(1, (region.height * width + region.width / 2) / region.width)
 }
 
 // The caller writes to this path, perhaps on Windows, and a browser resolves it as a URL.

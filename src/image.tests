@@ -1,12 +1,42 @@
 const harbor = Image { name: "photos/harbor", width: 3000, height: 2000, alt: "", formats: [:jpeg] }
 
 test "there's a file for each format and width" {
+  region = Region { left: 0, top: 0, width: 3000, height: 2000 }
   expect Image { ..harbor, formats: [:jpeg, :webp] }.files([400, 800]) == [
-    File { path: "photos/harbor-400.webp", format: :webp, width: 400, height: 267 },
-    File { path: "photos/harbor-800.webp", format: :webp, width: 800, height: 533 },
-    File { path: "photos/harbor-400.jpg", format: :jpeg, width: 400, height: 267 },
-    File { path: "photos/harbor-800.jpg", format: :jpeg, width: 800, height: 533 },
+    File { path: "photos/harbor-400.webp", format: :webp, width: 400, height: 267, region },
+    File { path: "photos/harbor-800.webp", format: :webp, width: 800, height: 533, region },
+    File { path: "photos/harbor-400.jpg", format: :jpeg, width: 400, height: 267, region },
+    File { path: "photos/harbor-800.jpg", format: :jpeg, width: 800, height: 533, region },
   ]
+}
+
+test "a region's files have its shape, and have it in their paths" {
+  region = Region { left: 100, top: 50, width: 500, height: 400 }
+  expect harbor.files_of(region, [300]) == [
+    File {
+      path: "photos/harbor-100-50-500x400-300.jpg",
+      format: :jpeg,
+      width: 300,
+      height: 240,
+      region,
+    },
+  ]
+}
+
+test "a region that's a pixel short of the whole source has its own path" {
+  whole = harbor.whole_source()
+  expect harbor.files_of(Region { ..whole, width: 2999 }, [9])[0].path
+    == "photos/harbor-0-0-2999x2000-9.jpg"
+  expect harbor.files_of(Region { ..whole, height: 1999 }, [9])[0].path
+    == "photos/harbor-0-0-3000x1999-9.jpg"
+}
+
+test "a format's limit applies to the file as it's cropped" {
+  chart = Image { ..harbor, width: 1000, height: 40_000, formats: [:webp] }
+  column = Region { left: 0, top: 0, width: 100, height: 16_384 }
+  expect chart.files([100]) succeeds
+  expect chart.files_of(column, [100]) fails :too_large_for(:webp)
+  expect chart.files_of(Region { ..column, height: 16_383 }, [100]) succeeds
 }
 
 test "formats are offered newest first, and once each" {
@@ -90,8 +120,8 @@ test "each problem says what to change" {
 test "a file keeps the source's shape, to the nearest row" (a: Side, b: Side, height: Side) {
   image = Image { ..harbor, width: max(a, b), height }
   exact = max(1.0, F64(height) * F64(min(a, b)) / F64(image.width))
-  expect (F64(image.height_at(min(a, b))) - exact).abs() <= 0.500001
-  expect image.height_at(image.width) == height
+  expect (F64(height_at(image.whole_source(), min(a, b))) - exact).abs() <= 0.500001
+  expect height_at(image.whole_source(), image.width) == height
 }
 
 test "a name that could leave the folder is refused" {

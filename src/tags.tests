@@ -1,4 +1,7 @@
-const logo = File { path: "logo-48.png", format: :png, width: 48, height: 24 }
+import ./crop { Region }
+
+const region = Region { left: 0, top: 0, width: 96, height: 48 }
+const logo = File { path: "logo-48.png", format: :png, width: 48, height: 24, region }
 
 test "a base is a folder, with or without its last slash" {
   expect url(logo, "/") == "/logo-48.png"
