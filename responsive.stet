@@ -33,10 +33,17 @@ pub type Vw = length.Vw
 pub type Image = images.Image
 pub type Format = images.Format
 pub type File = images.File
-pub type Region = crop.Region
-pub type Offset = crop.Offset
 pub type Side = ladder.Side
 pub type Problem = images.Problem
+
+// The parts of the image to show.
+pub type Crops = crop.Crops
+pub type Crop = crop.Crop
+pub type RatioTerm = crop.RatioTerm
+pub type Rectangle = crop.Rectangle
+pub type Point = crop.Point
+pub type Region = crop.Region
+pub type Offset = crop.Offset
 
 // What a caller can adjust.
 pub type Options = tags.Options

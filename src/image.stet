@@ -1,7 +1,8 @@
 // A source image, and the resized files that are made from it.
 
-import ./crop { Crop, Region }
+import ./crop { Crop, Crops, Point, Rectangle, Region }
 import ./ladder { Side }
+import ./layout { Px }
 
 // A browser takes the first format that it can read, so the least widely read come first.
 // Every browser reads a universal one. `max_side` is the most pixels that a side can have, for the
@@ -20,6 +21,8 @@ pub data Image {
   height: Side,
   alt: Text,              // what the image shows, or "" if it's only decoration
   formats: List<Format>,  // those to offer, in any order
+  crops: Crops = Crops(:whole),
+  focus: Point? = none,  // where a ratio's region is centered, if not on the source's center
 }
 
 // A file to produce, by cutting its region out of the source and scaling that to this size.
@@ -32,6 +35,8 @@ pub type Problem =
   | hidden_format(Format)
   | too_large_for(Format)
   | never_visible
+  | focus_outside_source(Point)
+  | rectangle_outside_source(Rectangle)
 
 pub Problem is Shown {
   fn text(self) -> Text {
@@ -41,8 +46,37 @@ pub Problem is Shown {
       :hidden_format(format) => "no browser would choose {format}: offer one of jpeg, png and gif"
       :too_large_for(format) => "a side of a {format} file can't exceed {format.max_side} pixels"
       :never_visible => "the layout leaves the image no width on any supported screen"
+      :focus_outside_source(Point { x, y }) => "the focus ({x}, {y}) isn't inside the source"
+      :rectangle_outside_source(Rectangle { left, top, width, height }) => {
+        "the rectangle ({left}, {top}, {width}, {height}) is empty or isn't inside the source"
+      }
     }
   }
+}
+
+// Refuses a focus or a rectangle that isn't inside the source, even if no screen uses it.
+internal fn Image.check_crops(self) fails Problem {
+  claim never panics
+  claim succeeds == @has_usable_crops()
+  claim never fails :never_visible
+
+  if @focus is some(point) and not point.is_inside(@width, @height) {
+    fail :focus_outside_source(point)
+  }
+
+  for crop in @crops.rules() {
+    if crop is :rectangle(exact) and not exact.is_inside(@width, @height) {
+      fail :rectangle_outside_source(exact)
+    }
+  }
+}
+
+// Returns the region that the caller asked for on this screen.
+internal fn Image.region_at(self, screen: Px) -> Region {
+  proved require @has_usable_crops()
+  claim result.is_inside(@width, @height) and @asks_for(result, screen)
+
+  @crops.rule_at(screen).region(@width, @height, @focus)
 }
 
 // Returns the image's formats in the order to offer them, without repeats.
@@ -135,6 +169,18 @@ fn Image.stem(self, region: Region) -> Text {
 
   if region == @whole_source() { return @name }
   "{@name}-{region.left}-{region.top}-{region.width}x{region.height}"
+}
+
+pub spec fn Image.has_usable_crops(self) -> Bool {
+  (if @focus is some(point) { 0 <= point.x <= @width and 0 <= point.y <= @height })
+    and every crop in @crops.rules() {
+      if crop is :rectangle(exact) { exact.is_inside(@width, @height) }
+    }
+}
+
+// Whether `region` is the one that the crop on this screen picks.
+pub spec fn Image.asks_for(self, region: Region, screen: Px) -> Bool {
+  @crops.rule_at(screen).picks(region, @width, @height, @focus)
 }
 
 // Whether `files` has each of the image's formats at each of the widths.

@@ -53,6 +53,13 @@ internal fn Stepped.rule_at(self, screen: Px) -> Rule {
   if widest is some(best) { @breakpoints[best].rule } else { @base }
 }
 
+// Returns every rule that was given, whether or not a screen reaches it.
+internal fn Stepped.rules(self) -> List<Rule> {
+  claim every screen: Px { result.has(@rule_at(screen)) }
+
+  [@base] + @breakpoints.map(breakpoint => breakpoint.rule)
+}
+
 // Returns the narrow end of `screens`, up to just before the next breakpoint.
 internal fn Stepped.before_next_breakpoint(self, screens: Screens) -> Screens {
   claim result.min == screens.min and result.max <= screens.max and @is_steady(result)
