@@ -52,6 +52,11 @@ fn first_range(layout: [Container], screens: Screens) -> Range {
   Curve(layout, steady).first_range(steady)
 }
 
+// Whether the declared width is above 0 on some screen. It never falls within a range.
+internal fn Sizes.is_visible(self) -> Bool {
+  @ranges.any(range => range.width.device_pixels(range.screens.max, 1, 1) > 0)
+}
+
 pub Sizes is Shown {
   fn text(self) -> Text {
     var attribute = ""
