@@ -7,11 +7,13 @@ pub module
 
 import ./src/crop
 import ./src/curve
+import ./src/cuts { cuts_of }
 import ./src/element { written_picture }
 import ./src/image as images
 import ./src/ladder
 import ./src/layout as layouts
 import ./src/length
+import ./src/ranges as ranging
 import ./src/sizes as sizing
 import ./src/tags
 
@@ -44,6 +46,7 @@ pub type Rectangle = crop.Rectangle
 pub type Point = crop.Point
 pub type Region = crop.Region
 pub type Offset = crop.Offset
+pub type CropRange = ranging.CropRange
 
 // What a caller can adjust.
 pub type Options = tags.Options
@@ -52,9 +55,10 @@ pub type Ladder = ladder.Ladder
 pub type Density = length.Density
 
 pub data Picture {
-  markup: Text,       // a <picture> element, with every value escaped
-  files: List<File>,  // all that the markup refers to
-  sizes: Sizes,       // the widths that the markup declares
+  markup: Text,             // a <picture> element, with every value escaped
+  files: List<File>,        // all that the markup refers to, once each
+  sizes: Sizes,             // the image's width on all of the supported screens
+  ranges: List<CropRange>,  // the screens that show each region, widest first
 }
 
 // Returns the markup for an image that fills the last container of `layout`, and its files.
@@ -65,32 +69,46 @@ pub fn picture(image: Image, layout: [Container], options: Options = Options {})
     every file in result.files { file.width <= image.width and file.height <= image.height }
   }
 
-  // The files are the image in each of its formats at each width of the ladder, once each.
-  spec ladder_widths = options.ladder.widths(Sizes(layout, options.screens), image.width)
-  claim if succeeds { image.is_offered_at(ladder_widths, result.files) }
+  // Each range is a picture of its own, as if its screens were the supported ones and its region
+  // were the source. Its files are that region in each format at each width of its ladder, once
+  // each.
   claim if succeeds {
-    every file in result.files { image.is_resized_to(file) and ladder_widths.has(file.width) }
+    every range in result.ranges {
+      ladder_widths = options.ladder.widths(range.sizes, range.region.width)
+      range.sizes == Sizes(layout, range.screens)
+        and range.region.is_inside(image.width, image.height)
+        and range.has_files_of(image, ladder_widths)
+    }
   }
 
-  claim if succeeds { images.is_in_order(result.files) }
+  claim if succeeds { result.files == ranging.distinct_files(result.ranges) }
 
-  // The markup is written from those files and sizes, and from all that the caller asked for.
+  // The markup is written from those ranges, and from all that the caller asked for.
   claim if succeeds {
-    result.markup
-      == written_picture(tags.children(result.files, result.sizes.text(), image.alt, options))
+    result.markup == written_picture(tags.children(result.ranges, image.alt, options))
   }
 
   // No image is refused without a reason.
   claim succeeds
-    == (ladder_widths.size > 0 and image.can_be_offered_at(image.whole_source(), ladder_widths))
-  claim (fails :never_visible) == (ladder_widths.size == 0)
+    == (image.has_usable_crops()
+      and cuts_of(image, layout, options.screens).size > 0
+      and every cut in cuts_of(image, layout, options.screens) {
+        ladder_widths = options.ladder.widths(Sizes(layout, cut.screens), cut.region.width)
+        ladder_widths.size > 0 and image.can_be_offered_at(cut.region, ladder_widths)
+      })
 
-  sizes = Sizes(layout, options.screens)
-  widths = options.ladder.widths(sizes, image.width)
-  if widths.is_empty() { fail :never_visible }
+  claim if image.has_usable_crops() and cuts_of(image, layout, options.screens) is [only] {
+    (fails :never_visible)
+      == (options.ladder.widths(Sizes(layout, options.screens), only.region.width).size == 0)
+  }
 
-  files = image.files(widths)
-  Picture { markup: tags.picture_element(files, sizes, image.alt, options), files, sizes }
+  ranges = ranging.crop_ranges(image, layout, options.screens, options.ladder)
+  Picture {
+    markup: tags.picture_element(ranges, image.alt, options),
+    files: ranging.distinct_files(ranges),
+    sizes: if ranges is [only] { only.sizes } else { Sizes(layout, options.screens) },
+    ranges,
+  }
 }
 
 // Returns the rule for content that covers `span` of a grid's `count` equal columns.

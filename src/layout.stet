@@ -40,6 +40,11 @@ pub data Screens { min: Px = 320, max: Px = 3840 } where min <= max
 
 pub fn Screens.has(self, screen: Px) -> Bool { @min <= screen <= @max }
 
+// Returns the media condition that these screens and all wider ones meet.
+internal fn Screens.condition(self) -> Text {
+  "(min-width: {@min.text().without_trailing_zeros()}px)"
+}
+
 // Returns the narrow end of `screens`, up to just before the layout's next breakpoint.
 pub fn before_next_breakpoint(layout: [Container], screens: Screens) -> Screens {
   claim result.min == screens.min and result.max <= screens.max

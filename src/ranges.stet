@@ -2,8 +2,8 @@
 
 import ./crop { Region }
 import ./cuts { Cut, cuts_of }
-import ./image { File, Image, Problem }
-import ./ladder { Ladder }
+import ./image { File, Image, Problem, is_in_order }
+import ./ladder { Ladder, Side }
 import ./layout { Container, Screens }
 import ./sizes { Sizes }
 
@@ -50,4 +50,18 @@ fn crop_range(image: Image, layout: [Container], cut: Cut, ladder: Ladder) -> Cr
 pub fn distinct_files(ranges: [CropRange]) -> List<File> {
   if ranges is [only] { return only.files }
   Set.of(ranges.flat_map(range => range.files)).into_list()
+}
+
+// Whether the files are the range's region in each format at each of the widths, once each.
+pub spec fn CropRange.has_files_of(self, image: Image, widths: [Side]) -> Bool {
+  @files.size > 0
+    and image.is_offered_at(widths, @files)
+    and is_in_order(@files)
+    and every file in @files {
+      file.region == @region
+        and image.is_resized_to(file)
+        and widths.has(file.width)
+        and file.width <= @region.width
+        and file.height <= @region.height
+    }
 }

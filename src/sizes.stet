@@ -62,8 +62,7 @@ pub Sizes is Shown {
     var attribute = ""
     for at, range in @ranges {
       if at < @ranges.size - 1 {
-        min_screen = range.screens.min.text().without_trailing_zeros()
-        attribute.add("(min-width: {min_screen}px) {range.width}, ")
+        attribute.add("{range.screens.condition()} {range.width}, ")
       } else {
         attribute.add("{range.width}")
       }

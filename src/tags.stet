@@ -10,7 +10,7 @@ import ./element {
 import ./image { File }
 import ./ladder { Ladder }
 import ./layout { Screens }
-import ./sizes { Sizes }
+import ./ranges { CropRange }
 
 // When a browser fetches the image. `priority` is for the main image at the top of a page.
 pub type Loading = lazy | eager | priority
@@ -26,17 +26,48 @@ pub data Options {
 const path_characters = ascii_set_where(c => c.is_letter() or c.is_digit() or "-._~/".has(c))
 const visible_characters = ascii_set_where(c => c is '!'..='~')
 
-// `files` are grouped by format, narrowest first. The last format is the <img>'s own.
-pub fn picture_element(files: [File], sizes: Sizes, alt: Str, options: Options) -> Text {
-  require files.size > 0
-  claim result == written_picture(children(files, sizes.text(), alt, options))
+// `ranges` are widest first, since a browser takes the first element that suits it.
+pub fn picture_element(ranges: [CropRange], alt: Str, options: Options) -> Text {
+  require ranges.size > 0, every range in ranges { range.files.size > 0 }
+  claim result == written_picture(children(ranges, alt, options))
 
-  fallback = files[files.size - 1]
-  sizes_attribute = attribute("sizes", sizes.text())
   var markup = "<picture>\n"
-  spec expected = children(files, sizes.text(), alt, options)
-  for at, group in files.chunks_by(file => file.format) {
-    invariant markup == "<picture>\n" + written_elements(expected[..at])
+  for range in ranges[..ranges.size - 1] { markup.add(wider_elements(range, options.base_url)) }
+  markup + narrowest_elements(ranges[ranges.size - 1], alt, options) + "</picture>"
+}
+
+// Every format needs a <source> here, or a browser that reads only that one would go on to the
+// elements of another crop.
+fn wider_elements(range: CropRange, base_url: Str) -> Text {
+  claim result == written_elements(wider_children(range, base_url))
+
+  media_attribute = attribute("media", range.screens.condition())
+  sizes_attribute = attribute("sizes", range.sizes.text())
+  var markup = ""
+  spec expected = wider_children(range, base_url)
+  for at, group in range.files.chunks_by(file => file.format) {
+    invariant markup == written_elements(expected[..at])
+
+    widest = group[group.size - 1]
+    conditions = media_attribute + attribute("type", group[0].format.media_type)
+    choices = attribute("srcset", srcset(group, base_url)) + sizes_attribute
+    markup.add("  <source{conditions}{choices}{room_attributes(widest)}>\n")
+  }
+
+  markup
+}
+
+// The last format is the <img>'s own.
+fn narrowest_elements(range: CropRange, alt: Str, options: Options) -> Text {
+  require range.files.size > 0
+  claim result == written_elements(narrowest_children(range, alt, options))
+
+  fallback = range.files[range.files.size - 1]
+  sizes_attribute = attribute("sizes", range.sizes.text())
+  var markup = ""
+  spec expected = narrowest_children(range, alt, options)
+  for at, group in range.files.chunks_by(file => file.format) {
+    invariant markup == written_elements(expected[..at])
 
     format = group[0].format
     choices = attribute("srcset", srcset(group, options.base_url)) + sizes_attribute
@@ -47,7 +78,7 @@ pub fn picture_element(files: [File], sizes: Sizes, alt: Str, options: Options) 
     }
   }
 
-  markup + "</picture>"
+  markup
 }
 
 fn img_attributes(fallback: File, alt: Str, options: Options) -> Text {
@@ -55,9 +86,7 @@ fn img_attributes(fallback: File, alt: Str, options: Options) -> Text {
 
   var attributes = attribute("alt", alt)
   if not options.class.is_empty() { attributes += attribute("class", options.class) }
-
-  // These let a browser keep room for the image before it arrives.
-  attributes += attribute("width", "{fallback.width}") + attribute("height", "{fallback.height}")
+  attributes += room_attributes(fallback)
   match options.loading {
     :lazy => attributes += attribute("loading", "lazy")
     :eager => {}
@@ -65,6 +94,13 @@ fn img_attributes(fallback: File, alt: Str, options: Options) -> Text {
   }
 
   attributes + attribute("src", url(fallback, options.base_url))
+}
+
+// These let a browser keep room for the image before it arrives.
+fn room_attributes(widest: File) -> Text {
+  claim result == written_attributes(room(widest))
+
+  attribute("width", "{widest.width}") + attribute("height", "{widest.height}")
 }
 
 fn attribute(name: Str, value: Str) -> Text {
@@ -93,12 +129,47 @@ fn url(file: File, base_url: Str) -> Text {
 
 // The rest is never built. It says what the markup has to hold.
 
-// The elements inside the <picture>, one for each run of files that have the same format.
-pub spec fn children(files: [File], sizes: [u8], alt: [u8], options: Options) -> [Element] {
+// The elements inside the <picture>. Each range has one for each run of files of the same format.
+pub spec fn children(ranges: [CropRange], alt: [u8], options: Options) -> [Element] {
   claim every element in result { element.is_well_named() }
 
-  fallback = files.last() else return []
-  files.chunks_by(file => file.format).map(group => child(group, fallback, sizes, alt, options))
+  narrowest = ranges.last() else return []
+  ranges[..ranges.size - 1].flat_map(range => wider_children(range, options.base_url))
+    + narrowest_children(narrowest, alt, options)
+}
+
+pub spec fn wider_children(range: CropRange, base_url: [u8]) -> [Element] {
+  claim every element in result { element.is_well_named() }
+
+  media = range.screens.condition()
+  sizes = range.sizes.text()
+  range.files
+    .chunks_by(file => file.format)
+    .map(group => wider_child(group, media, sizes, base_url))
+}
+
+spec fn wider_child(group: [File], media: [u8], sizes: [u8], base_url: [u8]) -> Element {
+  claim result.is_well_named()
+
+  widest = group.last() else return Element { name: "source", attributes: [] }
+  choices = [
+    Attribute { name: "media", value: media },
+    Attribute { name: "type", value: group[0].format.media_type },
+    Attribute { name: "srcset", value: candidates(group, base_url) },
+    Attribute { name: "sizes", value: sizes },
+  ]
+
+  Element { name: "source", attributes: choices + room(widest) }
+}
+
+pub spec fn narrowest_children(range: CropRange, alt: [u8], options: Options) -> [Element] {
+  claim every element in result { element.is_well_named() }
+
+  fallback = range.files.last() else return []
+  sizes = range.sizes.text()
+  range.files
+    .chunks_by(file => file.format)
+    .map(group => child(group, fallback, sizes, alt, options))
 }
 
 spec fn child(group: [File], fallback: File, sizes: [u8], alt: [u8], options: Options) -> Element {
@@ -129,14 +200,20 @@ spec fn img_details(fallback: File, alt: [u8], options: Options) -> [Attribute] 
     } else {
       []
     })
-    + [Attribute { name: "width", value: signed_decimal(fallback.width) }]
-    + [Attribute { name: "height", value: signed_decimal(fallback.height) }]
+    + room(fallback)
     + (match options.loading {
       :lazy => [Attribute { name: "loading", value: "lazy" }]
       :eager => []
       :priority => [Attribute { name: "fetchpriority", value: "high" }]
     })
     + [Attribute { name: "src", value: address(fallback, options.base_url) }]
+}
+
+spec fn room(widest: File) -> [Attribute] {
+  [
+    Attribute { name: "width", value: signed_decimal(widest.width) },
+    Attribute { name: "height", value: signed_decimal(widest.height) },
+  ]
 }
 
 spec fn candidates(files: [File], base_url: [u8]) -> [u8] {
