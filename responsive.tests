@@ -1,7 +1,7 @@
 import html
 import url
-import ./src/browser { device_pixels, read_sizes, read_srcset, taken_width }
-import ./src/model { Element, laid_out_width, layout_of }
+import ./src/browser { device_pixels, read_sizes, read_srcset, taken_element, taken_width }
+import ./src/model { Element, Extent, Photo, asked_region, image_of, laid_out_width, layout_of }
 
 const ann = Image { name: "team/ann", width: 900, height: 600, alt: "Ann", formats: [:jpeg, :avif] }
 
@@ -357,4 +357,139 @@ test "a source that's too tall for its format can be cropped to fit" {
   found = picture(Image { ..tall, crops: Crops(:ratio(1, 1)) }, layout)
   expect shows(found, 0, 19_500, 1000, 1000)
     and dimensions(found.files) == [(500, 500), (1000, 1000)]
+}
+
+fn numbers_of(region: Region) -> (Int, Int, Int, Int) {
+  (region.left, region.top, region.width, region.height)
+}
+
+// Returns the supported screens at and just below each breakpoint, and the two ends.
+fn edges_of(breakpoints: [Px], screens: Screens) -> List<Px> {
+  below = breakpoints.filter(screen => screen > 0).map(screen => Px(screen - 0.01))
+  (below + breakpoints + [screens.min, screens.max]).filter(screen => screens.has(screen))
+}
+
+test "whichever format a browser reads, it gets a sharp file of the crop that was asked for" (
+  page: List<Element>,
+  photo: Photo,
+  narrowest: Extent,
+  extra_screen: Extent,
+) {
+  formats = each(List<Format>(), [:avif]) + [Format.webp, each(Format.gif, :webp)]
+  screens = Screens { min: each(0, narrowest) }
+  breakpoints = page.flat_map(one => one.queries.map(query => Px(query.0)))
+    + photo.queries.map(query => Px(query.0))
+  probes = edges_of(breakpoints + [Px(extra_screen)], screens)
+  found = picture(image_of(photo, formats), layout_of(page), Options {
+    screens,
+  }) catch :never_visible {
+    expect probes.all(screen => laid_out_width(page, screen) < 0.01)
+    return
+  }
+
+  elements = start_tags(found.markup)[1..]
+  var reached = Set<Int>()
+  for screen in probes {
+    shown = laid_out_width(page, screen)
+    for format in formats {
+      at = taken_element(elements, F64(screen), format.media_type)
+      reached.add(at)
+      (_, declared) = read_sizes(value_of(elements[at], "sizes"), F64(screen))
+      expect (declared - shown).abs() < 1.0
+
+      for density in [1.0, 2.0] {
+        srcset = value_of(elements[at], "srcset")
+        width = taken_width(srcset, declared, density)
+        address = read_srcset(srcset).first_where(one => one.width == width)?.url
+        file =
+          found.files.first_where(one => address == "/{one.path}") else panic("it isn't listed")
+        expect file.format == format and file.width == width
+        expect shown < 0.01 or numbers_of(file.region) == asked_region(photo, screen)
+
+        needed = min(device_pixels(declared, density), F64(file.region.width))
+        expect needed == 0.0 or needed <= F64(width) <= needed * 1.25
+      }
+    }
+  }
+
+  expect reached.size == elements.size
+}
+
+// Follows the rules for ranges one at a time. Returns each one's narrowest screen, narrowest first.
+fn modeled_ranges(
+  page: [Element],
+  photo: Photo,
+  screens: Screens,
+) -> List<(Px, (Int, Int, Int, Int))> {
+  var starts = ([screens.min] + photo.queries.map(query => Px(query.0)))
+    .filter(start => screens.has(start))
+    .sorted()
+  starts.dedup()
+
+  var ranges = List<(Px, (Int, Int, Int, Int))>()
+  for at, start in starts {
+    own = Screens {
+      min: start,
+      max: if starts.get(at + 1) is some(next) { next - 0.01 } else { screens.max },
+    }
+
+    _ = picture(ann, layout_of(page), Options { screens: own }) catch :never_visible { continue }
+    ranges.push((if ranges.is_empty() { screens.min } else { start }, asked_region(photo, start)))
+  }
+
+  ranges.dedup_by(range => range.1)
+  ranges
+}
+
+test "the ranges are the model's, and each is like a picture of its own" (
+  page: List<Element>,
+  photo: Photo,
+  narrowest: Extent,
+) {
+  options = Options { screens: Screens { min: each(0, narrowest) } }
+  image = image_of(photo, [:avif, :png])
+  expected = modeled_ranges(page, photo, options.screens)
+  found = picture(image, layout_of(page), options) catch :never_visible {
+    expect expected.is_empty()
+    return
+  }
+
+  expect found.ranges.map(range => (range.screens.min, numbers_of(range.region)))
+    == expected.reversed()
+  for range in found.ranges {
+    source = Image {
+      ..ann,
+      width: range.region.width,
+      height: range.region.height,
+      formats: image.formats,
+    }
+
+    alone = picture(source, layout_of(page), Options { screens: range.screens })
+    expect range.sizes == alone.sizes and dimensions(range.files) == dimensions(alone.files)
+  }
+
+  var addresses = List<Text>()
+  for tag in start_tags(found.markup)[1..] {
+    for candidate in read_srcset(value_of(tag, "srcset")) { addresses.push_unique(candidate.url) }
+  }
+
+  expect found.files.map(file => "/{file.path}") == addresses
+}
+
+test "no focus or rectangle panics, or gives a region outside the source" (
+  crops: Crops,
+  focus: Point?,
+  width: Side,
+  height: Side,
+) {
+  image = Image { ..harbor, width, height, formats: [:png], crops, focus }
+  found = picture(image, cards) catch problem {
+    expect problem is :focus_outside_source(_) | :rectangle_outside_source(_) | :too_large_for(:png)
+    return
+  }
+
+  for file in found.files {
+    expect file.region.left + file.region.width <= width and file.width <= file.region.width
+    expect file.region.top + file.region.height <= height and file.height <= file.region.height
+  }
 }

@@ -1,5 +1,18 @@
 // Reads attributes as a browser does, from their text alone.
 
+import html
+
+// Returns the position of the element that a browser takes, if it reads only this type of file.
+pub fn taken_element(elements: [html.Tag], screen: F64, media_type: Str) -> Int {
+  elements.find_where(tag => {
+    if tag.name == "img" { return true }
+    min_width = (tag.get("media") else "(min-width: 0px)").strip_prefix("(min-width: ")
+        ?.strip_suffix(")")
+      else panic("a media condition is malformed")
+    tag.get("type") == media_type and screen >= read_length(min_width, screen)
+  }) else panic("there's no <img>")
+}
+
 // Returns the position of the entry in a `sizes` attribute that applies, and the width it gives.
 pub fn read_sizes(attribute: Str, screen: F64) -> (Int, F64) {
   for at, entry in attribute.split(',').list() {

@@ -1,7 +1,7 @@
-// A plain model of page layout, which lays out one screen at a time in floats, and small types from
-// which the tests generate layouts that a real page might have.
+// A plain model of page layout and of crops, which works out one screen at a time in floats, and
+// small types from which the tests generate layouts and photos that a real page might have.
 
-import /responsive { Container, Px, Rule, columns }
+import /responsive { Container, Crop, Crops, Format, Image, Point, Px, Rectangle, Rule, columns }
 
 pub type Spacing = Px where it <= 64
 pub type Extent = Px where it <= 2000
@@ -65,5 +65,99 @@ fn rule_of(style: Style) -> Rule {
     :min_width(limit) => :min_width(limit)
     :fixed(size) => :fixed(size)
     :grid(Grid { count, span, gap }) => columns(count, gap, span)
+  }
+}
+
+// Sources this small often give two crops the same region, and fall on halves of a pixel.
+pub type SourceSide = Int where 1 <= it <= 900
+pub type Term = Int where 1 <= it <= 16
+pub type Percent = Int where 0 <= it <= 100
+
+// A rectangle and a focus are drawn as shares of the source, so that they're inside it.
+pub type Framing = all | shape(Term, Term) | box([Percent; 4])
+
+pub data Photo {
+  width: SourceSide,
+  height: SourceSide,
+  focus: (Percent, Percent)?,
+  base: Framing,
+  queries: List<(Extent, Framing)>,
+}
+
+// Returns the region that's asked for on a screen, as (left, top, width, height).
+pub fn asked_region(photo: Photo, screen: Px) -> (Int, Int, Int, Int) {
+  var framing = photo.base
+  for (min_screen, wider) in photo.queries.sorted_by(query => query.0) {
+    if screen >= min_screen { framing = wider }
+  }
+
+  match framing {
+    :all => (0, 0, photo.width, photo.height)
+    :box(shares) => box_in(photo, shares)
+    :shape(across, down) => {
+      (source_width, source_height) = (F64(photo.width), F64(photo.height))
+      width = min(source_width, source_height * F64(across) / F64(down)).round()
+      height = min(source_height, source_width * F64(down) / F64(across)).round()
+      (x, y) = match focus_in(photo) {
+        some(point) => (F64(point.x), F64(point.y))
+        none => (source_width / 2.0, source_height / 2.0)
+      }
+
+      (left, cut_width) = placed(max(1.0, width), x, source_width)
+      (top, cut_height) = placed(max(1.0, height), y, source_height)
+      (left, top, cut_width, cut_height)
+    }
+  }
+}
+
+fn placed(length: F64, center: F64, room: F64) -> (Int, Int) {
+  var start = (center - length / 2.0).floor()
+  while start < 0.0 { start += 1.0 }
+  while start + length > room { start -= 1.0 }
+  (start.to_int() else panic("it's small"), length.to_int() else panic("it's small"))
+}
+
+fn box_in(photo: Photo, shares: [Percent; 4]) -> (Int, Int, Int, Int) {
+  left = (photo.width - 1) * shares[0] / 100
+  top = (photo.height - 1) * shares[1] / 100
+  (
+    left,
+    top,
+    max(1, (photo.width - left) * shares[2] / 100),
+    max(1, (photo.height - top) * shares[3] / 100),
+  )
+}
+
+fn focus_in(photo: Photo) -> Point? {
+  (x, y) = try photo.focus
+  Point { x: photo.width * x / 100, y: photo.height * y / 100 }
+}
+
+// Describes the same photo to the package.
+pub fn image_of(photo: Photo, formats: [Format]) -> Image {
+  var crops = Crops(crop_of(photo, photo.base))
+  for (min_screen, framing) in photo.queries {
+    crops = crops.from(min_screen, crop_of(photo, framing))
+  }
+
+  Image {
+    name: "p",
+    width: photo.width,
+    height: photo.height,
+    alt: "",
+    formats,
+    crops,
+    focus: focus_in(photo),
+  }
+}
+
+fn crop_of(photo: Photo, framing: Framing) -> Crop {
+  match framing {
+    :all => :whole
+    :shape(across, down) => :ratio(across, down)
+    :box(shares) => {
+      (left, top, width, height) = box_in(photo, shares)
+      :rectangle(Rectangle { left, top, width, height })
+    }
   }
 }
