@@ -5,6 +5,7 @@ import ./src/element { a_picture_reads_back, reads_as_picture }
 import ./src/image { is_in_order, is_inside_folder }
 import ./src/ladder { is_taken }
 import ./src/layout { Exact, content_width, described_width }
+import ./src/ranges { offers_of }
 import ./src/sizes { first_match }
 import ./src/tags { children }
 
@@ -85,11 +86,16 @@ pub proof fn a_visible_image_gets_files(
 // No name, description, class or address can add a tag or an attribute, or leave one open.
 pub proof fn no_text_breaks_the_markup(image: Image, layout: [Container], options: Options) {
   claim if picture(image, layout, options) returns found {
-    reads_as_picture(found.markup, children(found.ranges, image.alt, options))
+    reads_as_picture(
+      found.markup,
+      children(offers_of(image, layout, options.screens, options.ladder), image.alt, options),
+    )
   }
 
   if picture(image, layout, options) returns found {
-    a_picture_reads_back(children(found.ranges, image.alt, options))
+    a_picture_reads_back(
+      children(offers_of(image, layout, options.screens, options.ladder), image.alt, options)
+    )
   }
 }
 
@@ -98,7 +104,8 @@ pub proof fn no_text_breaks_the_markup(image: Image, layout: [Container], option
 pub proof fn every_element_gets_its_turn(image: Image, layout: [Container], options: Options) {
   claim if picture(image, layout, options) returns found {
     runs = found.files.chunks_by(file => file.format)
-    elements = children(found.ranges, image.alt, options)
+    elements =
+      children(offers_of(image, layout, options.screens, options.ladder), image.alt, options)
     runs.size > 0 and runs.flat_map(run => run) == found.files and every at, run in runs {
       (elements[at].name == "img") == (at == runs.size - 1)
         and (every file in run { file.format == run[0].format })
@@ -111,7 +118,8 @@ pub proof fn every_element_gets_its_turn(image: Image, layout: [Container], opti
   if picture(image, layout, options) returns found {
     runs_of_ordered_files(found.files)
     runs = found.files.chunks_by(file => file.format)
-    elements = children(found.ranges, image.alt, options)
+    elements =
+      children(offers_of(image, layout, options.screens, options.ladder), image.alt, options)
     prove found.files.size > 0
     prove every run in runs { image.formats.has(run[0].format) }
     prove every a in image.formats {

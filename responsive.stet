@@ -69,23 +69,12 @@ pub fn picture(image: Image, layout: [Container], options: Options = Options {})
     every file in result.files { file.width <= image.width and file.height <= image.height }
   }
 
-  // Each range is a picture of its own, as if its screens were the supported ones and its region
-  // were the source. Its files are that region in each format at each width of its ladder, once
-  // each.
-  claim if succeeds {
-    every range in result.ranges {
-      ladder_widths = options.ladder.widths(range.sizes, range.region.width)
-      range.sizes == Sizes(layout, range.screens)
-        and range.region.is_inside(image.width, image.height)
-        and range.has_files_of(image, ladder_widths)
-    }
-  }
-
-  claim if succeeds { result.files == ranging.distinct_files(result.ranges) }
-
-  // The markup is written from those ranges, and from all that the caller asked for.
-  claim if succeeds {
-    result.markup == written_picture(tags.children(result.ranges, image.alt, options))
+  // The result is made from the offers, and from all that the caller asked for.
+  claim if ranging.offers_of(image, layout, options.screens, options.ladder) returns found {
+    succeeds
+      and result.ranges == found.map(offer => offer.range)
+      and result.files == ranging.distinct_files(found)
+      and result.markup == written_picture(tags.children(found, image.alt, options))
   }
 
   // No image is refused without a reason.
@@ -102,13 +91,11 @@ pub fn picture(image: Image, layout: [Container], options: Options = Options {})
       == (options.ladder.widths(Sizes(layout, options.screens), only.region.width).size == 0)
   }
 
-  ranges = ranging.crop_ranges(image, layout, options.screens, options.ladder)
-  Picture {
-    markup: tags.picture_element(ranges, image.alt, options),
-    files: ranging.distinct_files(ranges),
-    sizes: if ranges is [only] { only.sizes } else { Sizes(layout, options.screens) },
-    ranges,
-  }
+  offers = ranging.offers_of(image, layout, options.screens, options.ladder)
+  markup = tags.picture_element(offers, image.alt, options)
+  ranges = offers.map(offer => offer.range)
+  sizes = if ranges is [only] { only.sizes } else { Sizes(layout, options.screens) }
+  Picture { markup, files: ranging.distinct_files(offers), sizes, ranges }
 }
 
 // Returns the rule for content that covers `span` of a grid's `count` equal columns.

@@ -369,12 +369,16 @@ fn edges_of(breakpoints: [Px], screens: Screens) -> List<Px> {
   (below + breakpoints + [screens.min, screens.max]).filter(screen => screens.has(screen))
 }
 
+// The next test reads the markup at every breakpoint, which is slow if there are hundreds.
+type ShortPage = List<Element> where it.size <= 6 and it.all(element => element.queries.size <= 6)
+
 test "whichever format a browser reads, it gets a sharp file of the crop that was asked for" (
-  page: List<Element>,
+  page: ShortPage,
   photo: Photo,
   narrowest: Extent,
   extra_screen: Extent,
 ) {
+  set_time_limit(120s)
   formats = each(List<Format>(), [:avif]) + [Format.webp, each(Format.gif, :webp)]
   screens = Screens { min: each(0, narrowest) }
   breakpoints = page.flat_map(one => one.queries.map(query => Px(query.0)))
@@ -456,7 +460,8 @@ test "the ranges are the model's, and each is like a picture of its own" (
 
   expect found.ranges.map(range => (range.screens.min, numbers_of(range.region)))
     == expected.reversed()
-  for range in found.ranges {
+  elements = start_tags(found.markup)[1..]
+  for at, range in found.ranges {
     source = Image {
       ..ann,
       width: range.region.width,
@@ -465,11 +470,13 @@ test "the ranges are the model's, and each is like a picture of its own" (
     }
 
     alone = picture(source, layout_of(page), Options { screens: range.screens })
-    expect range.sizes == alone.sizes and dimensions(range.files) == dimensions(alone.files)
+    offered = elements[2 * at..2 * at + 2].flat_map(tag => read_srcset(value_of(tag, "srcset")))
+    files = offered.filter_map(one => found.files.first_where(file => one.url == "/{file.path}"))
+    expect range.sizes == alone.sizes and dimensions(files) == dimensions(alone.files)
   }
 
   var addresses = List<Text>()
-  for tag in start_tags(found.markup)[1..] {
+  for tag in elements {
     for candidate in read_srcset(value_of(tag, "srcset")) { addresses.push_unique(candidate.url) }
   }
 

@@ -7,61 +7,62 @@ import ./ladder { Ladder, Side }
 import ./layout { Container, Screens }
 import ./sizes { Sizes }
 
-// Some screens that show one region of the source.
-pub data CropRange {
-  screens: Screens,
-  region: Region,
-  sizes: Sizes,       // the widths that the markup declares on these screens
-  files: List<File>,  // those that it offers there, by format and then narrowest first
-}
+// Some screens that show one region of the source, and the widths that the markup declares on them.
+pub data CropRange { screens: Screens, region: Region, sizes: Sizes }
 
-// Returns the ranges in the markup's order, widest screens first.
-pub fn crop_ranges(
-  image: Image,
-  layout: [Container],
-  screens: Screens,
-  ladder: Ladder,
-) -> List<CropRange> fails Problem {
+// The files that the markup offers on one range, by format and then narrowest first.
+pub data Offer { range: CropRange, files: List<File> }
+
+// Returns an offer for each range, in the markup's order, which is widest screens first.
+pub fn offers_of(image: Image, layout: [Container], screens: Screens, ladder: Ladder) -> List<Offer>
+    fails Problem {
   image.check_crops()
   cuts = cuts_of(image, layout, screens)
   if cuts.is_empty() { fail :never_visible }
 
-  var ranges = List<CropRange>()
-  for cut in cuts { ranges.push(crop_range(image, layout, cut, ladder)) }
-  ranges
+  var offers = List<Offer>()
+  for cut in cuts { offers.push(offer_of(image, layout, cut, ladder)) }
+  offers
 }
 
-fn crop_range(image: Image, layout: [Container], cut: Cut, ladder: Ladder) -> CropRange
-    fails Problem {
+fn offer_of(image: Image, layout: [Container], cut: Cut, ladder: Ladder) -> Offer fails Problem {
+  // A range is a picture of its own, as if its screens were the supported ones and its region were
+  // the source.
+  spec ladder_widths = ladder.widths(Sizes(layout, cut.screens), cut.region.width)
+  claim if succeeds {
+    result.range.screens == cut.screens and result.range.region == cut.region
+  }
+
+  claim if succeeds { result.range.sizes == Sizes(layout, cut.screens) }
+  claim if succeeds { result.has_files_of(image, ladder_widths) }
+  claim succeeds == (ladder_widths.size > 0 and image.can_be_offered_at(cut.region, ladder_widths))
+  claim (fails :never_visible) == (ladder_widths.size == 0)
+
   sizes = Sizes(layout, cut.screens)
   widths = ladder.widths(sizes, cut.region.width)
   if widths.is_empty() { fail :never_visible }
 
-  CropRange {
-    screens: cut.screens,
-    region: cut.region,
-    sizes,
-    files: image.files_of(cut.region, widths),
-  }
+  files = image.files_of(cut.region, widths)
+  Offer { range: CropRange { screens: cut.screens, region: cut.region, sizes }, files }
 }
 
-// Returns the ranges' files once each, in the order that they're first offered. Two ranges share
-// files when a crop comes back.
-pub fn distinct_files(ranges: [CropRange]) -> List<File> {
-  if ranges is [only] { return only.files }
-  Set.of(ranges.flat_map(range => range.files)).into_list()
+// Returns the files once each, in the order that they're first offered. Two ranges share files when
+// a crop comes back.
+pub fn distinct_files(take offers: List<Offer>) -> List<File> {
+  if offers.size == 1 { return offers.remove(0).files }
+  Set.of(offers.flat_map(offer => offer.files)).into_list()
 }
 
 // Whether the files are the range's region in each format at each of the widths, once each.
-pub spec fn CropRange.has_files_of(self, image: Image, widths: [Side]) -> Bool {
+pub spec fn Offer.has_files_of(self, image: Image, widths: [Side]) -> Bool {
   @files.size > 0
     and image.is_offered_at(widths, @files)
     and is_in_order(@files)
     and every file in @files {
-      file.region == @region
+      file.region == @range.region
         and image.is_resized_to(file)
         and widths.has(file.width)
-        and file.width <= @region.width
-        and file.height <= @region.height
+        and file.width <= file.region.width
+        and file.height <= file.region.height
     }
 }

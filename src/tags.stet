@@ -10,7 +10,7 @@ import ./element {
 import ./image { File }
 import ./ladder { Ladder }
 import ./layout { Screens }
-import ./ranges { CropRange }
+import ./ranges { Offer }
 
 // When a browser fetches the image. `priority` is for the main image at the top of a page.
 pub type Loading = lazy | eager | priority
@@ -26,48 +26,48 @@ pub data Options {
 const path_characters = ascii_set_where(c => c.is_letter() or c.is_digit() or "-._~/".has(c))
 const visible_characters = ascii_set_where(c => c is '!'..='~')
 
-// `ranges` are widest first, since a browser takes the first element that suits it.
-pub fn picture_element(ranges: [CropRange], alt: Str, options: Options) -> Text {
-  require ranges.size > 0, every range in ranges { range.files.size > 0 }
-  claim result == written_picture(children(ranges, alt, options))
+// `offers` are widest first, since a browser takes the first element that suits it.
+pub fn picture_element(offers: [Offer], alt: Str, options: Options) -> Text {
+  require offers.size > 0, every offer in offers { offer.files.size > 0 }
+  claim result == written_picture(children(offers, alt, options))
 
   var markup = "<picture>\n"
-  for range in ranges[..ranges.size - 1] { markup.add(wider_elements(range, options.base_url)) }
-  markup + narrowest_elements(ranges[ranges.size - 1], alt, options) + "</picture>"
+  for offer in offers[..offers.size - 1] {
+    add_wider_elements(edit markup, offer, options.base_url)
+  }
+
+  add_narrowest_elements(edit markup, offers[offers.size - 1], alt, options)
+  markup + "</picture>"
 }
 
 // Every format needs a <source> here, or a browser that reads only that one would go on to the
 // elements of another crop.
-fn wider_elements(range: CropRange, base_url: Str) -> Text {
-  claim result == written_elements(wider_children(range, base_url))
+fn add_wider_elements(edit markup: Text, offer: Offer, base_url: Str) {
+  claim markup == old markup + written_elements(wider_children(offer, base_url))
 
-  media_attribute = attribute("media", range.screens.condition())
-  sizes_attribute = attribute("sizes", range.sizes.text())
-  var markup = ""
-  spec expected = wider_children(range, base_url)
-  for at, group in range.files.chunks_by(file => file.format) {
-    invariant markup == written_elements(expected[..at])
+  media_attribute = attribute("media", offer.range.screens.condition())
+  sizes_attribute = attribute("sizes", offer.range.sizes.text())
+  spec expected = wider_children(offer, base_url)
+  for at, group in offer.files.chunks_by(file => file.format) {
+    invariant markup == old markup + written_elements(expected[..at])
 
     widest = group[group.size - 1]
     conditions = media_attribute + attribute("type", group[0].format.media_type)
     choices = attribute("srcset", srcset(group, base_url)) + sizes_attribute
     markup.add("  <source{conditions}{choices}{room_attributes(widest)}>\n")
   }
-
-  markup
 }
 
 // The last format is the <img>'s own.
-fn narrowest_elements(range: CropRange, alt: Str, options: Options) -> Text {
-  require range.files.size > 0
-  claim result == written_elements(narrowest_children(range, alt, options))
+fn add_narrowest_elements(edit markup: Text, offer: Offer, alt: Str, options: Options) {
+  require offer.files.size > 0
+  claim markup == old markup + written_elements(narrowest_children(offer, alt, options))
 
-  fallback = range.files[range.files.size - 1]
-  sizes_attribute = attribute("sizes", range.sizes.text())
-  var markup = ""
-  spec expected = narrowest_children(range, alt, options)
-  for at, group in range.files.chunks_by(file => file.format) {
-    invariant markup == written_elements(expected[..at])
+  fallback = offer.files[offer.files.size - 1]
+  sizes_attribute = attribute("sizes", offer.range.sizes.text())
+  spec expected = narrowest_children(offer, alt, options)
+  for at, group in offer.files.chunks_by(file => file.format) {
+    invariant markup == old markup + written_elements(expected[..at])
 
     format = group[0].format
     choices = attribute("srcset", srcset(group, options.base_url)) + sizes_attribute
@@ -77,8 +77,6 @@ fn narrowest_elements(range: CropRange, alt: Str, options: Options) -> Text {
       markup.add("  <source{attribute("type", format.media_type)}{choices}>\n")
     }
   }
-
-  markup
 }
 
 fn img_attributes(fallback: File, alt: Str, options: Options) -> Text {
@@ -130,20 +128,20 @@ fn url(file: File, base_url: Str) -> Text {
 // The rest is never built. It says what the markup has to hold.
 
 // The elements inside the <picture>. Each range has one for each run of files of the same format.
-pub spec fn children(ranges: [CropRange], alt: [u8], options: Options) -> [Element] {
+pub spec fn children(offers: [Offer], alt: [u8], options: Options) -> [Element] {
   claim every element in result { element.is_well_named() }
 
-  narrowest = ranges.last() else return []
-  ranges[..ranges.size - 1].flat_map(range => wider_children(range, options.base_url))
+  narrowest = offers.last() else return []
+  offers[..offers.size - 1].flat_map(offer => wider_children(offer, options.base_url))
     + narrowest_children(narrowest, alt, options)
 }
 
-pub spec fn wider_children(range: CropRange, base_url: [u8]) -> [Element] {
+pub spec fn wider_children(offer: Offer, base_url: [u8]) -> [Element] {
   claim every element in result { element.is_well_named() }
 
-  media = range.screens.condition()
-  sizes = range.sizes.text()
-  range.files
+  media = offer.range.screens.condition()
+  sizes = offer.range.sizes.text()
+  offer.files
     .chunks_by(file => file.format)
     .map(group => wider_child(group, media, sizes, base_url))
 }
@@ -162,12 +160,12 @@ spec fn wider_child(group: [File], media: [u8], sizes: [u8], base_url: [u8]) -> 
   Element { name: "source", attributes: choices + room(widest) }
 }
 
-pub spec fn narrowest_children(range: CropRange, alt: [u8], options: Options) -> [Element] {
+pub spec fn narrowest_children(offer: Offer, alt: [u8], options: Options) -> [Element] {
   claim every element in result { element.is_well_named() }
 
-  fallback = range.files.last() else return []
-  sizes = range.sizes.text()
-  range.files
+  fallback = offer.files.last() else return []
+  sizes = offer.range.sizes.text()
+  offer.files
     .chunks_by(file => file.format)
     .map(group => child(group, fallback, sizes, alt, options))
 }
