@@ -59,6 +59,12 @@ pub spec fn are_well_named(attributes: [Attribute]) -> Bool {
   }
 }
 
+pub proof fn written_in_turn(earlier: [Element], later: [Element]) {
+  claim written_elements(earlier + later) == written_elements(earlier) + written_elements(later)
+
+  if later.size > 0 { written_in_turn(earlier, later[..later.size - 1]) }
+}
+
 pub proof fn a_picture_reads_back(children: [Element]) {
   require every child in children { child.is_well_named() }
   claim reads_as_picture(written_picture(children), children)

@@ -41,9 +41,7 @@ pub data Screens { min: Px = 320, max: Px = 3840 } where min <= max
 pub fn Screens.has(self, screen: Px) -> Bool { @min <= screen <= @max }
 
 // Returns the media condition that these screens and all wider ones meet.
-internal fn Screens.condition(self) -> Text {
-  "(min-width: {@min.text().without_trailing_zeros()}px)"
-}
+pub fn Screens.condition(self) -> Text { "(min-width: {@min.text().without_trailing_zeros()}px)" }
 
 // Returns the narrow end of `screens`, up to just before the layout's next breakpoint.
 pub fn before_next_breakpoint(layout: [Container], screens: Screens) -> Screens {
@@ -64,6 +62,12 @@ pub spec data Exact { numerator: Int, denominator: Int }
 pub spec fn described_width(layout: [Container], screen: Px) -> Exact {
   innermost = layout.last() else return Exact { numerator: screen.units, denominator: 1 }
   content_width(innermost.rule_at(screen), described_width(layout[..layout.size - 1], screen))
+}
+
+// Whether the image is at least a pixel wide on this screen.
+pub spec fn is_shown(layout: [Container], screen: Px) -> Bool {
+  width = described_width(layout, screen)
+  width.numerator >= Px(1).units * width.denominator
 }
 
 pub spec fn content_width(rule: Rule, around: Exact) -> Exact {

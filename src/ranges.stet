@@ -10,30 +10,63 @@ import ./sizes { Sizes }
 // Some screens that show one region of the source, and the widths that the markup declares on them.
 pub data CropRange { screens: Screens, region: Region, sizes: Sizes }
 
-// The files that the markup offers on one range, by format and then narrowest first.
-pub data Offer { range: CropRange, files: List<File> }
+// What the markup says of one range.
+pub data Offer {
+  range: CropRange,
+  media: Text,
+  sizes: Text,
+  files: List<File>,  // by format, and then narrowest first
+}
 
 // Returns an offer for each range, in the markup's order, which is widest screens first.
 pub fn offers_of(image: Image, layout: [Container], screens: Screens, ladder: Ladder) -> List<Offer>
     fails Problem {
+  claim if succeeds { image.has_usable_crops() and result.size > 0 }
+  claim if succeeds {
+    cuts = cuts_of(image, layout, screens)
+    result.size == cuts.size and every at, offer in result {
+      offer.range.screens == cuts[at].screens and offer.range.region == cuts[at].region
+    }
+  }
+
+  // A range is a picture of its own, as if its screens were the supported ones and its region were
+  // the source.
+  claim if succeeds {
+    every offer in result {
+      offer.range.sizes == Sizes(layout, offer.range.screens)
+        and offer.media == offer.range.screens.condition()
+        and offer.sizes == offer.range.sizes.text()
+        and offer.has_files_of(image, ladder.widths(offer.range.sizes, offer.range.region.width))
+    }
+  }
+
   image.check_crops()
   cuts = cuts_of(image, layout, screens)
   if cuts.is_empty() { fail :never_visible }
 
   var offers = List<Offer>()
-  for cut in cuts { offers.push(offer_of(image, layout, cut, ladder)) }
+  for at, cut in cuts {
+    invariant offers.size == at and every done, offer in offers {
+      offer.range.screens == cuts[done].screens and offer.range.region == cuts[done].region
+    }
+
+    offers.push(offer_of(image, layout, cut, ladder))
+  }
+
   offers
 }
 
 fn offer_of(image: Image, layout: [Container], cut: Cut, ladder: Ladder) -> Offer fails Problem {
-  // A range is a picture of its own, as if its screens were the supported ones and its region were
-  // the source.
   spec ladder_widths = ladder.widths(Sizes(layout, cut.screens), cut.region.width)
   claim if succeeds {
     result.range.screens == cut.screens and result.range.region == cut.region
   }
 
   claim if succeeds { result.range.sizes == Sizes(layout, cut.screens) }
+  claim if succeeds {
+    result.media == cut.screens.condition() and result.sizes == result.range.sizes.text()
+  }
+
   claim if succeeds { result.has_files_of(image, ladder_widths) }
   claim succeeds == (ladder_widths.size > 0 and image.can_be_offered_at(cut.region, ladder_widths))
   claim (fails :never_visible) == (ladder_widths.size == 0)
@@ -43,12 +76,31 @@ fn offer_of(image: Image, layout: [Container], cut: Cut, ladder: Ladder) -> Offe
   if widths.is_empty() { fail :never_visible }
 
   files = image.files_of(cut.region, widths)
-  Offer { range: CropRange { screens: cut.screens, region: cut.region, sizes }, files }
+  prove image.formats.size > 0 and image.formats.has(image.formats[0]) and widths.has(widths[0])
+  prove files.size > 0
+  range = CropRange { screens: cut.screens, region: cut.region, sizes }
+  Offer { media: range.screens.condition(), sizes: range.sizes.text(), range, files }
 }
 
 // Returns the files once each, in the order that they're first offered. Two ranges share files when
 // a crop comes back.
 pub fn distinct_files(take offers: List<Offer>) -> List<File> {
+  claim every file in result {
+    any offer in old offers { offer.files.has(file) }
+  }
+
+  claim every offer in old offers {
+    every file in offer.files { result.has(file) }
+  }
+
+  claim if (old offers).size == 1 {
+    result == (old offers)[0].files
+  } else {
+    every at, file in result {
+      every earlier in 0..at { result[earlier] != file }
+    }
+  }
+
   if offers.size == 1 { return offers.remove(0).files }
   Set.of(offers.flat_map(offer => offer.files)).into_list()
 }

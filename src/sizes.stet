@@ -54,6 +54,8 @@ fn first_range(layout: [Container], screens: Screens) -> Range {
 
 // Whether the declared width is above 0 on some screen. It never falls within a range.
 internal fn Sizes.is_visible(self) -> Bool {
+  claim result == any range in @ranges { range.width.parts_at(range.screens.max) > 0 }
+
   @ranges.any(range => range.width.device_pixels(range.screens.max, 1, 1) > 0)
 }
 

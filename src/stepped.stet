@@ -63,6 +63,7 @@ internal fn Stepped.rules(self) -> List<Rule> {
 // Returns the narrow end of `screens`, up to just before the next breakpoint.
 internal fn Stepped.before_next_breakpoint(self, screens: Screens) -> Screens {
   claim result.min == screens.min and result.max <= screens.max and @is_steady(result)
+  claim if @is_steady(screens) { result == screens }
 
   var last = screens.max
   for breakpoint in @breakpoints {
@@ -73,7 +74,7 @@ internal fn Stepped.before_next_breakpoint(self, screens: Screens) -> Screens {
 }
 
 // Whether no breakpoint divides these screens.
-internal spec fn Stepped.is_steady(self, screens: Screens) -> Bool {
+pub spec fn Stepped.is_steady(self, screens: Screens) -> Bool {
   every breakpoint in @breakpoints { not (screens.min < breakpoint.min_screen <= screens.max) }
 }
 

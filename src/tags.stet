@@ -5,7 +5,7 @@
 
 import ./element {
   Attribute, Element, are_well_named, written_attribute, written_attributes, written_element,
-  written_elements, written_picture,
+  written_elements, written_in_turn, written_picture,
 }
 import ./image { File }
 import ./ladder { Ladder }
@@ -32,11 +32,23 @@ pub fn picture_element(offers: [Offer], alt: Str, options: Options) -> Text {
   claim result == written_picture(children(offers, alt, options))
 
   var markup = "<picture>\n"
-  for offer in offers[..offers.size - 1] {
+  for at, offer in offers[..offers.size - 1] {
+    invariant markup
+      == "<picture>\n" + written_elements(all_wider_children(offers[..at], options.base_url))
+
+    proof written_in_turn(
+      all_wider_children(offers[..at], options.base_url),
+      wider_children(offer, options.base_url),
+    )
     add_wider_elements(edit markup, offer, options.base_url)
   }
 
-  add_narrowest_elements(edit markup, offers[offers.size - 1], alt, options)
+  narrowest = offers[offers.size - 1]
+  proof written_in_turn(
+    all_wider_children(offers[..offers.size - 1], options.base_url),
+    narrowest_children(narrowest, alt, options),
+  )
+  add_narrowest_elements(edit markup, narrowest, alt, options)
   markup + "</picture>"
 }
 
@@ -45,8 +57,8 @@ pub fn picture_element(offers: [Offer], alt: Str, options: Options) -> Text {
 fn add_wider_elements(edit markup: Text, offer: Offer, base_url: Str) {
   claim markup == old markup + written_elements(wider_children(offer, base_url))
 
-  media_attribute = attribute("media", offer.range.screens.condition())
-  sizes_attribute = attribute("sizes", offer.range.sizes.text())
+  media_attribute = attribute("media", offer.media)
+  sizes_attribute = attribute("sizes", offer.sizes)
   spec expected = wider_children(offer, base_url)
   for at, group in offer.files.chunks_by(file => file.format) {
     invariant markup == old markup + written_elements(expected[..at])
@@ -54,6 +66,9 @@ fn add_wider_elements(edit markup: Text, offer: Offer, base_url: Str) {
     widest = group[group.size - 1]
     conditions = media_attribute + attribute("type", group[0].format.media_type)
     choices = attribute("srcset", srcset(group, base_url)) + sizes_attribute
+    prove expected[at] == wider_child(group, offer.media, offer.sizes, base_url)
+    prove written_attributes(expected[at].attributes)
+      == conditions + choices + written_attributes(room(widest))
     markup.add("  <source{conditions}{choices}{room_attributes(widest)}>\n")
   }
 }
@@ -64,7 +79,7 @@ fn add_narrowest_elements(edit markup: Text, offer: Offer, alt: Str, options: Op
   claim markup == old markup + written_elements(narrowest_children(offer, alt, options))
 
   fallback = offer.files[offer.files.size - 1]
-  sizes_attribute = attribute("sizes", offer.range.sizes.text())
+  sizes_attribute = attribute("sizes", offer.sizes)
   spec expected = narrowest_children(offer, alt, options)
   for at, group in offer.files.chunks_by(file => file.format) {
     invariant markup == old markup + written_elements(expected[..at])
@@ -132,18 +147,23 @@ pub spec fn children(offers: [Offer], alt: [u8], options: Options) -> [Element] 
   claim every element in result { element.is_well_named() }
 
   narrowest = offers.last() else return []
-  offers[..offers.size - 1].flat_map(offer => wider_children(offer, options.base_url))
+  all_wider_children(offers[..offers.size - 1], options.base_url)
     + narrowest_children(narrowest, alt, options)
+}
+
+spec fn all_wider_children(offers: [Offer], base_url: [u8]) -> [Element] {
+  claim every element in result { element.is_well_named() }
+
+  last = offers.last() else return []
+  all_wider_children(offers[..offers.size - 1], base_url) + wider_children(last, base_url)
 }
 
 pub spec fn wider_children(offer: Offer, base_url: [u8]) -> [Element] {
   claim every element in result { element.is_well_named() }
 
-  media = offer.range.screens.condition()
-  sizes = offer.range.sizes.text()
   offer.files
     .chunks_by(file => file.format)
-    .map(group => wider_child(group, media, sizes, base_url))
+    .map(group => wider_child(group, offer.media, offer.sizes, base_url))
 }
 
 spec fn wider_child(group: [File], media: [u8], sizes: [u8], base_url: [u8]) -> Element {
@@ -164,10 +184,9 @@ pub spec fn narrowest_children(offer: Offer, alt: [u8], options: Options) -> [El
   claim every element in result { element.is_well_named() }
 
   fallback = offer.files.last() else return []
-  sizes = offer.range.sizes.text()
   offer.files
     .chunks_by(file => file.format)
-    .map(group => child(group, fallback, sizes, alt, options))
+    .map(group => child(group, fallback, offer.sizes, alt, options))
 }
 
 spec fn child(group: [File], fallback: File, sizes: [u8], alt: [u8], options: Options) -> Element {
