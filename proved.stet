@@ -1,16 +1,77 @@
-// The harms that a user is safe from, stated of the calls that a user makes.
+// The harms that a user is safe from, stated of the calls that a user makes. `picture` claims that
+// its markup, files and ranges are made from what `offers_of` returns.
 
-import ./responsive { Container, Density, File, Format, Image, Options, Px, Side, columns, picture }
+import ./responsive {
+  Container, Crops, Density, File, Format, Image, Options, Px, Side, columns, picture,
+}
+import ./src/cuts { cuts_of }
 import ./src/element { a_picture_reads_back, reads_as_picture }
 import ./src/image { is_in_order, is_inside_folder }
 import ./src/ladder { is_taken }
-import ./src/layout { Exact, content_width, described_width }
-import ./src/ranges { offers_of }
+import ./src/layout { Exact, content_width, described_width, is_shown }
+import ./src/ranges { Offer, offers_of }
 import ./src/sizes { first_match }
-import ./src/tags { children }
+import ./src/tags { children, narrowest_children }
 
-// A browser finds its condition, and then chooses among the files of one format. Whichever file it
-// takes is sharp and not wasteful.
+// The position of the range whose elements a browser chooses among: the first whose media matches,
+// or else the last, which has none.
+spec fn taken_offer(offers: [Offer], screen: Px) -> Int {
+  offers[..max(0, offers.size - 1)].find_where(offer => offer.range.screens.min <= screen)
+    else offers.size - 1
+}
+
+// A browser goes by the one range that has its screen.
+pub proof fn a_browser_finds_its_range(
+  image: Image,
+  layout: [Container],
+  options: Options,
+  screen: Px,
+) {
+  require options.screens.has(screen)
+
+  claim if offers_of(image, layout, options.screens, options.ladder) returns offers {
+    0 <= taken_offer(offers, screen) < offers.size and every at, offer in offers {
+      offer.range.screens.has(screen) == (at == taken_offer(offers, screen))
+    }
+  }
+
+  if offers_of(image, layout, options.screens, options.ladder) returns offers {
+    cuts = cuts_of(image, layout, options.screens)
+    taken = taken_offer(offers, screen)
+    prove 0 <= taken < offers.size and cuts[taken].screens.min <= screen
+    prove taken == 0 or screen < cuts[taken - 1].screens.min
+    prove cuts[taken].screens.has(screen)
+  }
+}
+
+// Whichever of the formats a browser reads, its range has a file for it, so it never goes on to
+// another. Every file there is of the crop that was asked for.
+pub proof fn a_browser_takes_the_right_crop(
+  image: Image,
+  layout: [Container],
+  options: Options,
+  screen: Px,
+) {
+  require options.screens.has(screen), is_shown(layout, screen)
+
+  claim if offers_of(image, layout, options.screens, options.ladder) returns offers {
+    files = offers[taken_offer(offers, screen)].files
+    (every format in image.formats {
+      any file in files { file.format == format }
+    }) and every file in files { image.asks_for(file.region, screen) }
+  }
+
+  a_browser_finds_its_range(image, layout, options, screen)
+  if offers_of(image, layout, options.screens, options.ladder) returns offers {
+    offer = offers[taken_offer(offers, screen)]
+    widths = options.ladder.widths(offer.range.sizes, offer.range.region.width)
+    prove offer.has_files_of(image, widths) and widths.has(offer.files[0].width)
+    prove image.asks_for(offer.range.region, screen)
+  }
+}
+
+// A browser finds its range and its condition, and then chooses among the files of one format. The
+// width that it reads is the layout's, and whichever file it takes is sharp and not wasteful.
 pub proof fn a_browser_takes_a_suitable_file(
   image: Image,
   layout: [Container],
@@ -20,38 +81,50 @@ pub proof fn a_browser_takes_a_suitable_file(
 ) {
   require options.screens.has(screen), options.ladder.densities.has(density)
 
-  claim if picture(image, layout, options) returns found {
-    first_match(found.sizes.ranges, screen) is some(at) and every file in found.files {
-      declared = found.sizes.ranges[at].width
-      choices = widths_in(found.files, file.format)
-      if is_taken(file.width, choices, declared, screen, density) {
-        options.ladder.suits(file.width, declared, screen, density, image.width)
+  claim if offers_of(image, layout, options.screens, options.ladder) returns offers {
+    offer = offers[taken_offer(offers, screen)]
+    first_match(offer.range.sizes.ranges, screen) is some(at)
+      and offer.range.sizes.ranges[at].width.is_within_a_pixel(
+        screen,
+        described_width(layout, screen),
+      )
+      and every file in offer.files {
+        declared = offer.range.sizes.ranges[at].width
+        choices = widths_in(offer.files, file.format)
+        if is_taken(file.width, choices, declared, screen, density) {
+          options.ladder.suits(file.width, declared, screen, density, file.region.width)
+        }
       }
-    }
   }
 
-  if picture(image, layout, options) returns found {
-    widths = options.ladder.widths(found.sizes, image.width)
+  a_browser_finds_its_range(image, layout, options, screen)
+  if offers_of(image, layout, options.screens, options.ladder) returns offers {
+    offer = offers[taken_offer(offers, screen)]
+    sizes = offer.range.sizes
+    widths = options.ladder.widths(sizes, offer.range.region.width)
+    prove offer.range.screens.has(screen) and offer.has_files_of(image, widths)
 
     // Every format has the whole ladder, so a browser chooses as it would from the ladder itself.
-    prove every file in found.files {
-      every width in widths { widths_in(found.files, file.format).has(width) }
+    prove every file in offer.files {
+      every width in widths { widths_in(offer.files, file.format).has(width) }
     } by {
-      has_every_width(image, widths, found.files, file.format)
+      has_every_width(image, widths, offer.files, file.format)
     }
 
-    if first_match(found.sizes.ranges, screen) is some(at) {
-      declared = found.sizes.ranges[at].width
-      prove found.sizes.ranges[at].screens.has(screen)
-      prove every file in found.files {
-        if is_taken(file.width, widths_in(found.files, file.format), declared, screen, density) {
+    prove first_match(sizes.ranges, screen) is not none
+    if first_match(sizes.ranges, screen) is some(at) {
+      declared = sizes.ranges[at].width
+      prove sizes.ranges[at].screens.has(screen)
+      prove declared.is_within_a_pixel(screen, described_width(layout, screen))
+      prove every file in offer.files {
+        if is_taken(file.width, widths_in(offer.files, file.format), declared, screen, density) {
           is_taken(file.width, widths, declared, screen, density)
         }
       }
 
       prove every width in widths {
         if is_taken(width, widths, declared, screen, density) {
-          options.ladder.suits(width, declared, screen, density, image.width)
+          options.ladder.suits(width, declared, screen, density, offer.range.region.width)
         }
       }
     }
@@ -76,61 +149,116 @@ pub proof fn a_visible_image_gets_files(
   options: Options,
   screen: Px,
 ) {
-  spec shown = described_width(layout, screen)
-
-  require options.screens.has(screen), shown.numerator >= Px(1).units * shown.denominator
+  require options.screens.has(screen), is_shown(layout, screen)
 
   claim not picture(image, layout, options) fails :never_visible
+}
+
+// With no crops there's one range, of the whole source, and its files are the picture's.
+pub proof fn no_crops_give_one_range(image: Image, layout: [Container], options: Options) {
+  require image.crops == Crops(:whole)
+
+  claim if picture(image, layout, options) returns found {
+    offers_of(image, layout, options.screens, options.ladder) is [only]
+      and only.range.screens == options.screens
+      and only.range.region == image.whole_source()
+      and only.range.sizes == found.sizes
+      and only.files == found.files
+  }
 }
 
 // No name, description, class or address can add a tag or an attribute, or leave one open.
 pub proof fn no_text_breaks_the_markup(image: Image, layout: [Container], options: Options) {
   claim if picture(image, layout, options) returns found {
-    reads_as_picture(
-      found.markup,
-      children(offers_of(image, layout, options.screens, options.ladder), image.alt, options),
-    )
+    offers = offers_of(image, layout, options.screens, options.ladder)
+    reads_as_picture(found.markup, children(offers, image.alt, options))
   }
 
-  if picture(image, layout, options) returns found {
-    a_picture_reads_back(
-      children(offers_of(image, layout, options.screens, options.ladder), image.alt, options)
-    )
+  if offers_of(image, layout, options.screens, options.ladder) returns offers {
+    a_picture_reads_back(children(offers, image.alt, options))
   }
 }
 
-// Each element offers one run of files. Every file is offered once, no element is hidden behind one
-// of the same format or one that every browser reads, and the one <img> comes last.
-pub proof fn every_element_gets_its_turn(image: Image, layout: [Container], options: Options) {
-  claim if picture(image, layout, options) returns found {
-    runs = found.files.chunks_by(file => file.format)
-    elements =
-      children(offers_of(image, layout, options.screens, options.ladder), image.alt, options)
-    runs.size > 0 and runs.flat_map(run => run) == found.files and every at, run in runs {
-      (elements[at].name == "img") == (at == runs.size - 1)
-        and (every file in run { file.format == run[0].format })
-        and every earlier in 0..at {
-          runs[earlier][0].format != run[0].format and not runs[earlier][0].format.is_universal
-        }
+// No range is hidden behind a wider one: a browser takes each on its narrowest screen.
+pub proof fn every_range_gets_its_turn(image: Image, layout: [Container], options: Options) {
+  claim if offers_of(image, layout, options.screens, options.ladder) returns offers {
+    every at, offer in offers {
+      options.screens.has(offer.range.screens.min)
+        and taken_offer(offers, offer.range.screens.min) == at
     }
   }
 
-  if picture(image, layout, options) returns found {
-    runs_of_ordered_files(found.files)
-    runs = found.files.chunks_by(file => file.format)
-    elements =
-      children(offers_of(image, layout, options.screens, options.ladder), image.alt, options)
-    prove found.files.size > 0
-    prove every run in runs { image.formats.has(run[0].format) }
-    prove every a in image.formats {
-      every b in image.formats { Int(a) >= Int(b) or not a.is_universal }
+  if offers_of(image, layout, options.screens, options.ladder) returns offers {
+    prove every offer in offers { options.screens.has(offer.range.screens.min) }
+    prove every at, offer in offers { taken_offer(offers, offer.range.screens.min) == at } by {
+      a_browser_finds_its_range(image, layout, options, offer.range.screens.min)
+    }
+  }
+}
+
+// Each element offers one run of a range's files. In a range, every file is offered once, and no
+// element is hidden behind one of the same format or one that every browser reads. The one <img>
+// comes last.
+pub proof fn every_element_gets_its_turn(image: Image, layout: [Container], options: Options) {
+  claim if offers_of(image, layout, options.screens, options.ladder) returns offers {
+    every offer in offers { takes_turns(offer.files) }
+  }
+
+  claim if offers_of(image, layout, options.screens, options.ladder) returns offers {
+    elements = children(offers, image.alt, options)
+    elements.size > 0
+      and every at, element in elements { (element.name == "img") == (at == elements.size - 1) }
+  }
+
+  if offers_of(image, layout, options.screens, options.ladder) returns offers {
+    prove image.has_usable_formats()
+    prove every offer in offers {
+      offer.files.size > 0
+        and is_in_order(offer.files)
+        and every file in offer.files { image.formats.has(file.format) }
     }
 
-    prove every at, run in runs {
-      (run[0].format == found.files[found.files.size - 1].format) == (at == runs.size - 1)
+    prove every offer in offers { takes_turns(offer.files) } by {
+      formats_take_turns(image, offer.files)
     }
 
-    prove every at, run in runs { (elements[at].name == "img") == (at == runs.size - 1) }
+    the_img_is_last(offers[offers.size - 1], image.alt, options)
+  }
+}
+
+spec fn takes_turns(files: [File]) -> Bool {
+  runs = files.chunks_by(file => file.format)
+  runs.size > 0 and runs.flat_map(run => run) == files and every at, run in runs {
+    (every file in run { file.format == run[0].format }) and every earlier in 0..at {
+      runs[earlier][0].format != run[0].format and not runs[earlier][0].format.is_universal
+    }
+  }
+}
+
+proof fn formats_take_turns(image: Image, files: [File]) {
+  require image.has_usable_formats(), files.size > 0, is_in_order(files)
+  require every file in files { image.formats.has(file.format) }
+  claim takes_turns(files)
+
+  runs_of_ordered_files(files)
+  runs = files.chunks_by(file => file.format)
+  prove every run in runs { image.formats.has(run[0].format) }
+  prove every a in image.formats {
+    every b in image.formats { Int(a) >= Int(b) or not a.is_universal }
+  }
+}
+
+proof fn the_img_is_last(offer: Offer, alt: [u8], options: Options) {
+  require offer.files.size > 0, is_in_order(offer.files)
+
+  spec elements = narrowest_children(offer, alt, options)
+  claim elements.size > 0
+    and every at, element in elements { (element.name == "img") == (at == elements.size - 1) }
+
+  runs_of_ordered_files(offer.files)
+  runs = offer.files.chunks_by(file => file.format)
+  prove every at, run in runs {
+    (run[0].format == offer.files[offer.files.size - 1].format) == (at == runs.size - 1)
   }
 }
 
@@ -173,11 +301,77 @@ pub proof fn files_are_safe_to_write(image: Image, layout: [Container], options:
   }
 
   if picture(image, layout, options) returns found {
+    prove is_inside_folder(image.name)
+    prove every file in found.files { image.is_resized_to(file) }
     prove every file in found.files { is_inside_folder(file.path) } by {
-      ending = "-" + signed_decimal(file.width) + "." + file.format.extension
-      a_longer_name_stays_inside(image.name, ending)
+      a_longer_name_stays_inside(image.name, image.path_ending(file))
+    }
+
+    prove every at, file in found.files {
+      every earlier in 0..at { found.files[earlier] != file }
+    }
+
+    prove every at, file in found.files {
+      every earlier in 0..at { found.files[earlier].path != file.path }
+    } by {
+      a_path_names_one_file(image, found.files[earlier], file)
     }
   }
+}
+
+proof fn a_path_names_one_file(image: Image, a: File, b: File) {
+  require image.is_resized_to(a), image.is_resized_to(b)
+  claim if a.path == b.path { a == b }
+
+  if a.path == b.path {
+    prove image.path_ending(a) == image.path_ending(b)
+    a_end = signed_decimal(a.width) + ['.'] + a.format.extension
+    b_end = signed_decimal(b.width) + ['.'] + b.format.extension
+    a_size = signed_decimal(a.region.height) + ['-'] + a_end
+    b_size = signed_decimal(b.region.height) + ['-'] + b_end
+    a_area = signed_decimal(a.region.width) + ['x'] + a_size
+    b_area = signed_decimal(b.region.width) + ['x'] + b_size
+    a_rest = signed_decimal(a.region.top) + ['-'] + a_area
+    b_rest = signed_decimal(b.region.top) + ['-'] + b_area
+    a_number_ends(a.region.left, '-', a_rest, b.width, '.', b.format.extension)
+    a_number_ends(a.width, '.', a.format.extension, b.region.left, '-', b_rest)
+    a_number_ends(a.region.left, '-', a_rest, b.region.left, '-', b_rest)
+    a_number_ends(a.region.top, '-', a_area, b.region.top, '-', b_area)
+    a_number_ends(a.region.width, 'x', a_size, b.region.width, 'x', b_size)
+    a_number_ends(a.region.height, '-', a_end, b.region.height, '-', b_end)
+    a_number_ends(a.width, '.', a.format.extension, b.width, '.', b.format.extension)
+    prove image.path_ending(a)
+      == ['-']
+        + if a.region == image.whole_source() {
+          a_end
+        } else {
+          signed_decimal(a.region.left) + ['-'] + a_rest
+        }
+
+    prove image.path_ending(b)
+      == ['-']
+        + if b.region == image.whole_source() {
+          b_end
+        } else {
+          signed_decimal(b.region.left) + ['-'] + b_rest
+        }
+
+    prove (a.region == image.whole_source()) == (b.region == image.whole_source())
+    prove a.region == b.region and a_end == b_end
+  }
+}
+
+// A number in a path ends at the first byte that isn't a digit.
+proof fn a_number_ends(a: Int, a_mark: u8, a_rest: [u8], b: Int, b_mark: u8, b_rest: [u8]) {
+  require a >= 0, b >= 0, a_mark is not '0'..='9', b_mark is not '0'..='9'
+
+  spec a_text = signed_decimal(a) + [a_mark] + a_rest
+  spec b_text = signed_decimal(b) + [b_mark] + b_rest
+  claim if a_text == b_text { a == b and a_mark == b_mark and a_rest == b_rest }
+
+  prove a_text[signed_decimal(a).size] == a_mark and b_text[signed_decimal(b).size] == b_mark
+  prove if a_text == b_text { signed_decimal(a).size == signed_decimal(b).size }
+  prove if a_text == b_text { signed_decimal(a) == signed_decimal(b) }
 }
 
 proof fn a_longer_name_stays_inside(name: [u8], ending: [u8]) {

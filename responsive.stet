@@ -17,6 +17,8 @@ import ./src/ranges as ranging
 import ./src/sizes as sizing
 import ./src/tags
 
+pub type Exact = layouts.Exact
+
 // The page around an image.
 pub type Container = layouts.Container
 pub type Rule = layouts.Rule
@@ -85,6 +87,10 @@ pub fn picture(image: Image, layout: [Container], options: Options = Options {})
         ladder_widths = options.ladder.widths(Sizes(layout, cut.screens), cut.region.width)
         ladder_widths.size > 0 and image.can_be_offered_at(cut.region, ladder_widths)
       })
+
+  claim if image.has_usable_crops() and cuts_of(image, layout, options.screens).size != 1 {
+    (fails :never_visible) == (cuts_of(image, layout, options.screens).size == 0)
+  }
 
   claim if image.has_usable_crops() and cuts_of(image, layout, options.screens) is [only] {
     (fails :never_visible)

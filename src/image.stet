@@ -200,7 +200,7 @@ pub spec fn Image.can_be_offered_at(self, region: Region, widths: [Side]) -> Boo
   }
 }
 
-spec fn Image.has_usable_formats(self) -> Bool {
+pub spec fn Image.has_usable_formats(self) -> Bool {
   @formats.size > 0 and every a in @formats {
     every b in @formats { a == b or not (a.is_universal and b.is_universal) }
   }

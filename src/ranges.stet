@@ -2,9 +2,9 @@
 
 import ./crop { Region }
 import ./cuts { Cut, cuts_of }
-import ./image { File, Image, Problem, is_in_order }
+import ./image { File, Image, Problem, is_in_order, is_inside_folder }
 import ./ladder { Ladder, Side }
-import ./layout { Container, Screens }
+import ./layout { Container, Px, Screens, is_shown }
 import ./sizes { Sizes }
 
 // Some screens that show one region of the source, and the widths that the markup declares on them.
@@ -22,6 +22,7 @@ pub data Offer {
 pub fn offers_of(image: Image, layout: [Container], screens: Screens, ladder: Ladder) -> List<Offer>
     fails Problem {
   claim if succeeds { image.has_usable_crops() and result.size > 0 }
+  claim if succeeds { is_inside_folder(image.name) and image.has_usable_formats() }
   claim if succeeds {
     cuts = cuts_of(image, layout, screens)
     result.size == cuts.size and every at, offer in result {
@@ -34,14 +35,23 @@ pub fn offers_of(image: Image, layout: [Container], screens: Screens, ladder: La
   claim if succeeds {
     every offer in result {
       offer.range.sizes == Sizes(layout, offer.range.screens)
+        and offer.range.sizes.follows(layout, offer.range.screens)
         and offer.media == offer.range.screens.condition()
         and offer.sizes == offer.range.sizes.text()
         and offer.has_files_of(image, ladder.widths(offer.range.sizes, offer.range.region.width))
     }
   }
 
+  claim every screen: Px {
+    if screens.has(screen) and is_shown(layout, screen) { never fails :never_visible }
+  }
+
   image.check_crops()
   cuts = cuts_of(image, layout, screens)
+  prove every screen: Px {
+    if screens.has(screen) and is_shown(layout, screen) { cuts.size > 0 }
+  }
+
   if cuts.is_empty() { fail :never_visible }
 
   var offers = List<Offer>()
@@ -70,6 +80,10 @@ fn offer_of(image: Image, layout: [Container], cut: Cut, ladder: Ladder) -> Offe
   claim if succeeds { result.has_files_of(image, ladder_widths) }
   claim succeeds == (ladder_widths.size > 0 and image.can_be_offered_at(cut.region, ladder_widths))
   claim (fails :never_visible) == (ladder_widths.size == 0)
+  claim if Sizes(layout, cut.screens).is_visible() { never fails :never_visible }
+  claim every screen: Px {
+    if cut.screens.has(screen) and is_shown(layout, screen) { never fails :never_visible }
+  }
 
   sizes = Sizes(layout, cut.screens)
   widths = ladder.widths(sizes, cut.region.width)

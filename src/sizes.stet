@@ -8,13 +8,7 @@ pub type Sizes { pub readonly ranges: List<Range> }
 
 pub fn Sizes.new(layout: [Container], screens: Screens = Screens {}) -> Sizes {
   // On every supported screen, the width that a browser reads is within a pixel of the layout's.
-  claim every screen: Px {
-    if screens.has(screen) {
-      first_match(result.ranges, screen) is some(at)
-        and result.ranges[at].screens.has(screen)
-        and result.ranges[at].width.is_within_a_pixel(screen, described_width(layout, screen))
-    }
-  }
+  claim result.follows(layout, screens)
 
   // No condition is hidden: each one is the first match on some supported screen.
   claim every at, range in result.ranges {
@@ -77,6 +71,17 @@ pub Sizes is Shown {
 // The position of the condition that a browser goes by.
 pub spec fn first_match(ranges: [Range], screen: Px) -> Int? {
   ranges.find_where(range => range.screens.min <= screen)
+}
+
+// Whether the width that a browser reads on each of the screens is within a pixel of the layout's.
+pub spec fn Sizes.follows(self, layout: [Container], screens: Screens) -> Bool {
+  every screen: Px {
+    if screens.has(screen) {
+      first_match(@ranges, screen) is some(at)
+        and @ranges[at].screens.has(screen)
+        and @ranges[at].width.is_within_a_pixel(screen, described_width(layout, screen))
+    }
+  }
 }
 
 spec fn is_accurate(range: Range, layout: [Container]) -> Bool {

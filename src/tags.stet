@@ -152,14 +152,14 @@ pub spec fn children(offers: [Offer], alt: [u8], options: Options) -> [Element] 
 }
 
 spec fn all_wider_children(offers: [Offer], base_url: [u8]) -> [Element] {
-  claim every element in result { element.is_well_named() }
+  claim every element in result { element.is_well_named() and element.name == "source" }
 
   last = offers.last() else return []
   all_wider_children(offers[..offers.size - 1], base_url) + wider_children(last, base_url)
 }
 
-pub spec fn wider_children(offer: Offer, base_url: [u8]) -> [Element] {
-  claim every element in result { element.is_well_named() }
+spec fn wider_children(offer: Offer, base_url: [u8]) -> [Element] {
+  claim every element in result { element.is_well_named() and element.name == "source" }
 
   offer.files
     .chunks_by(file => file.format)
