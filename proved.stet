@@ -4,11 +4,10 @@
 import ./responsive {
   Container, Crops, Density, File, Format, Image, Options, Px, Side, columns, picture,
 }
-import ./src/cuts { cuts_of }
 import ./src/element { a_picture_reads_back, reads_as_picture }
 import ./src/image { is_in_order, is_inside_folder }
 import ./src/ladder { is_taken }
-import ./src/layout { Exact, content_width, described_width, is_shown }
+import ./src/layout { Exact, content_width, is_shown }
 import ./src/ranges { Offer, offers_of }
 import ./src/sizes { first_match }
 import ./src/tags { children, narrowest_children }
@@ -33,14 +32,6 @@ pub proof fn a_browser_finds_its_range(
     0 <= taken_offer(offers, screen) < offers.size and every at, offer in offers {
       offer.range.screens.has(screen) == (at == taken_offer(offers, screen))
     }
-  }
-
-  if offers_of(image, layout, options.screens, options.ladder) returns offers {
-    cuts = cuts_of(image, layout, options.screens)
-    taken = taken_offer(offers, screen)
-    prove 0 <= taken < offers.size and cuts[taken].screens.min <= screen
-    prove taken == 0 or screen < cuts[taken - 1].screens.min
-    prove cuts[taken].screens.has(screen)
   }
 }
 
@@ -83,11 +74,8 @@ pub proof fn a_browser_takes_a_suitable_file(
 
   claim if offers_of(image, layout, options.screens, options.ladder) returns offers {
     offer = offers[taken_offer(offers, screen)]
-    first_match(offer.range.sizes.ranges, screen) is some(at)
-      and offer.range.sizes.ranges[at].width.is_within_a_pixel(
-        screen,
-        described_width(layout, screen),
-      )
+    offer.range.sizes.follows(layout, offer.range.screens)
+      and first_match(offer.range.sizes.ranges, screen) is some(at)
       and every file in offer.files {
         declared = offer.range.sizes.ranges[at].width
         choices = widths_in(offer.files, file.format)
@@ -111,11 +99,9 @@ pub proof fn a_browser_takes_a_suitable_file(
       has_every_width(image, widths, offer.files, file.format)
     }
 
-    prove first_match(sizes.ranges, screen) is not none
     if first_match(sizes.ranges, screen) is some(at) {
       declared = sizes.ranges[at].width
       prove sizes.ranges[at].screens.has(screen)
-      prove declared.is_within_a_pixel(screen, described_width(layout, screen))
       prove every file in offer.files {
         if is_taken(file.width, widths_in(offer.files, file.format), declared, screen, density) {
           is_taken(file.width, widths, declared, screen, density)
@@ -187,13 +173,6 @@ pub proof fn every_range_gets_its_turn(image: Image, layout: [Container], option
         and taken_offer(offers, offer.range.screens.min) == at
     }
   }
-
-  if offers_of(image, layout, options.screens, options.ladder) returns offers {
-    prove every offer in offers { options.screens.has(offer.range.screens.min) }
-    prove every at, offer in offers { taken_offer(offers, offer.range.screens.min) == at } by {
-      a_browser_finds_its_range(image, layout, options, offer.range.screens.min)
-    }
-  }
 }
 
 // Each element offers one run of a range's files. In a range, every file is offered once, and no
@@ -211,13 +190,6 @@ pub proof fn every_element_gets_its_turn(image: Image, layout: [Container], opti
   }
 
   if offers_of(image, layout, options.screens, options.ladder) returns offers {
-    prove image.has_usable_formats()
-    prove every offer in offers {
-      offer.files.size > 0
-        and is_in_order(offer.files)
-        and every file in offer.files { image.formats.has(file.format) }
-    }
-
     prove every offer in offers { takes_turns(offer.files) } by {
       formats_take_turns(image, offer.files)
     }
@@ -241,11 +213,6 @@ proof fn formats_take_turns(image: Image, files: [File]) {
   claim takes_turns(files)
 
   runs_of_ordered_files(files)
-  runs = files.chunks_by(file => file.format)
-  prove every run in runs { image.formats.has(run[0].format) }
-  prove every a in image.formats {
-    every b in image.formats { Int(a) >= Int(b) or not a.is_universal }
-  }
 }
 
 proof fn the_img_is_last(offer: Offer, alt: [u8], options: Options) {
@@ -256,10 +223,6 @@ proof fn the_img_is_last(offer: Offer, alt: [u8], options: Options) {
     and every at, element in elements { (element.name == "img") == (at == elements.size - 1) }
 
   runs_of_ordered_files(offer.files)
-  runs = offer.files.chunks_by(file => file.format)
-  prove every at, run in runs {
-    (run[0].format == offer.files[offer.files.size - 1].format) == (at == runs.size - 1)
-  }
 }
 
 proof fn runs_of_ordered_files(files: [File]) {
@@ -301,7 +264,6 @@ pub proof fn files_are_safe_to_write(image: Image, layout: [Container], options:
   }
 
   if picture(image, layout, options) returns found {
-    prove is_inside_folder(image.name)
     prove every file in found.files { image.is_resized_to(file) }
     prove every file in found.files { is_inside_folder(file.path) } by {
       a_longer_name_stays_inside(image.name, image.path_ending(file))
@@ -324,7 +286,6 @@ proof fn a_path_names_one_file(image: Image, a: File, b: File) {
   claim if a.path == b.path { a == b }
 
   if a.path == b.path {
-    prove image.path_ending(a) == image.path_ending(b)
     a_end = signed_decimal(a.width) + ['.'] + a.format.extension
     b_end = signed_decimal(b.width) + ['.'] + b.format.extension
     a_size = signed_decimal(a.region.height) + ['-'] + a_end
@@ -333,8 +294,12 @@ proof fn a_path_names_one_file(image: Image, a: File, b: File) {
     b_area = signed_decimal(b.region.width) + ['x'] + b_size
     a_rest = signed_decimal(a.region.top) + ['-'] + a_area
     b_rest = signed_decimal(b.region.top) + ['-'] + b_area
+
+    // The first number ends in a dot for the whole source, and in a dash for any other region.
     a_number_ends(a.region.left, '-', a_rest, b.width, '.', b.format.extension)
     a_number_ends(a.width, '.', a.format.extension, b.region.left, '-', b_rest)
+
+    // Then the two paths agree one number at a time.
     a_number_ends(a.region.left, '-', a_rest, b.region.left, '-', b_rest)
     a_number_ends(a.region.top, '-', a_area, b.region.top, '-', b_area)
     a_number_ends(a.region.width, 'x', a_size, b.region.width, 'x', b_size)
@@ -355,9 +320,6 @@ proof fn a_path_names_one_file(image: Image, a: File, b: File) {
         } else {
           signed_decimal(b.region.left) + ['-'] + b_rest
         }
-
-    prove (a.region == image.whole_source()) == (b.region == image.whole_source())
-    prove a.region == b.region and a_end == b_end
   }
 }
 
@@ -368,10 +330,6 @@ proof fn a_number_ends(a: Int, a_mark: u8, a_rest: [u8], b: Int, b_mark: u8, b_r
   spec a_text = signed_decimal(a) + [a_mark] + a_rest
   spec b_text = signed_decimal(b) + [b_mark] + b_rest
   claim if a_text == b_text { a == b and a_mark == b_mark and a_rest == b_rest }
-
-  prove a_text[signed_decimal(a).size] == a_mark and b_text[signed_decimal(b).size] == b_mark
-  prove if a_text == b_text { signed_decimal(a).size == signed_decimal(b).size }
-  prove if a_text == b_text { signed_decimal(a) == signed_decimal(b) }
 }
 
 proof fn a_longer_name_stays_inside(name: [u8], ending: [u8]) {

@@ -17,8 +17,6 @@ import ./src/ranges as ranging
 import ./src/sizes as sizing
 import ./src/tags
 
-pub type Exact = layouts.Exact
-
 // The page around an image.
 pub type Container = layouts.Container
 pub type Rule = layouts.Rule
@@ -98,6 +96,13 @@ pub fn picture(image: Image, layout: [Container], options: Options = Options {})
   }
 
   offers = ranging.offers_of(image, layout, options.screens, options.ladder)
+
+  // A file fits the source because it fits its region, which lies inside the source.
+  prove every offer in offers {
+    offer.range.region.is_inside(image.width, image.height)
+      and every file in offer.files { file.width <= image.width and file.height <= image.height }
+  }
+
   markup = tags.picture_element(offers, image.alt, options)
   ranges = offers.map(offer => offer.range)
   sizes = if ranges is [only] { only.sizes } else { Sizes(layout, options.screens) }

@@ -48,8 +48,6 @@ pub fn cuts_of(image: Image, layout: [Container], screens: Screens) -> List<Cut>
           Sizes(layout, cut.screens).is_visible()
         }
       }
-    } by {
-      a_pixel_is_visible(layout, cut.screens, screen)
     }
 
     prove every screen: Px {
@@ -77,15 +75,9 @@ fn divided(image: Image, screens: Screens) -> List<Cut> {
   var cuts: List<Cut> = [first_cut(image, screens)]
   while cuts[0].screens.max < screens.max {
     decreases screens.max.units - cuts[0].screens.max.units
-    invariant cuts.size > 0 and cuts[0].screens.max <= screens.max
     invariant are_unbroken(cuts, screens) and cuts[cuts.size - 1].screens.min == screens.min
-    invariant are_inside(cuts, image)
     invariant every screen: Px {
       if screens.min <= screen <= cuts[0].screens.max { serve(cuts, image, screen) }
-    }
-
-    invariant if image.crops.is_steady(screens) {
-      cuts.size == 1 and cuts[0].screens.max == screens.max
     }
 
     cuts.insert(0, first_cut(image, Screens { min: cuts[0].screens.max + 0.01, max: screens.max }))
@@ -123,7 +115,6 @@ fn joined(shown: [Cut], screens: Screens) -> List<Cut> {
 
   var cuts = List<Cut>()
   for at, cut in shown {
-    invariant cuts.size <= at and (at == 0 or cuts.size > 0)
     invariant are_unbroken(cuts, screens) and neighbors_differ(cuts)
     invariant cuts.size < at or neighbors_differ(shown[..at])
     invariant if at > 0 {
@@ -131,10 +122,6 @@ fn joined(shown: [Cut], screens: Screens) -> List<Cut> {
         and cuts[cuts.size - 1].region == shown[at - 1].region
         and cuts[cuts.size - 1].screens.min
           == if at == shown.size { screens.min } else { shown[at - 1].screens.min }
-    }
-
-    invariant every done in cuts {
-      any part in shown { part.region == done.region }
     }
 
     invariant every part in shown[..at] {
@@ -192,10 +179,4 @@ spec fn serve(cuts: [Cut], image: Image, screen: Px) -> Bool {
 
 spec fn Cut.covers(self, part: Cut) -> Bool {
   @region == part.region and @screens.min <= part.screens.min and part.screens.max <= @screens.max
-}
-
-proof fn a_pixel_is_visible(layout: [Container], screens: Screens, screen: Px) {
-  claim if Sizes(layout, screens) returns sizes {
-    if screens.has(screen) and is_shown(layout, screen) { sizes.is_visible() }
-  }
 }

@@ -142,14 +142,9 @@ internal fn Image.files_of(self, region: Region, widths: [Side]) -> List<File> f
   for format_at, format in formats {
     invariant every done in formats[..format_at] { has_widths(files, done, widths) }
     invariant every file in files { @is_resized_to(file) and widths.has(file.width) }
-    invariant every file in files { file.region == region and file.height <= region.height }
-    invariant every file in files {
-      format_at > 0 and Int(file.format) <= Int(formats[format_at - 1])
-    }
 
     for width_at, width in widths {
       invariant every done in formats[..format_at] { has_widths(files, done, widths) }
-      invariant has_widths(files, format, widths[..width_at])
       invariant if is_ascending(widths) {
         every file in files {
           Int(file.format) < Int(format)

@@ -53,7 +53,7 @@ internal spec fn Length.parts_at(self, screen: Px) -> Int {
   @vw.units * screen.units + @px.units * whole_screen
 }
 
-pub spec fn Length.is_within_a_pixel(self, screen: Px, width: Exact) -> Bool {
+internal spec fn Length.is_within_a_pixel(self, screen: Px, width: Exact) -> Bool {
   error = @parts_at(screen) * width.denominator - width.numerator * whole_screen
   width.denominator > 0 and error.abs() < parts_per_pixel * width.denominator
 }
