@@ -3,6 +3,8 @@
 ## Open questions
 - **Are hidden ranges left out before neighbors are made one, or after?** Before, which is the order that the owner gave. So if 2:1 is given from 600 and again from 900, and the image is hidden from 600 to 900, those screens join the range below 600. No screen that shows the image gets a different crop either way.
 - **Should a ratio outside 1 to 10,000 be refused with a problem?** It's taken to be a caller's bug that panics, like a length out of range, since only a focus and a rectangle are said to come from editors.
+- **Does "changes no code" cover a caller who builds a `File` or a `Picture` by hand, or matches every `Problem`?** It's taken not to. Those types had to gain `region`, `ranges` and two cases, and a default region would be a wrong one.
+- **Should a base address with a `?` or a `#` still get a `/` before the path?** It does, since a caller with no crops has to get the same markup. So `/resize?src=` gives `/resize?src=/harbor-295.jpg`.
 
 ## Rules that must always hold
 1. On every screen that I support, the width that the markup declares is within a pixel of the width that my layout gives the image, whichever element a browser takes.

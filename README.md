@@ -61,6 +61,54 @@ For 40%, write `columns(100, span: 40)`. For the first track of `2fr 1fr` with a
 
 A length is a `Px`: from 0 to 1,000,000 CSS pixels, with up to two decimals. `Px(n)` converts an Int. A grid's gaps have to add up to no more than that, and its span can't exceed its count. Breaking these limits is a caller's bug, and panics.
 
+## Cropping
+An image has one crop, which may change at breakpoints as a container's rule does. This hero is 4:5 on phones, and whole from 768 pixels:
+
+```stet
+import acme/responsive { Crops, Image, Ladder, Options, Point }
+
+fn main() {
+  hero = Image {
+    name: "harbor",
+    width: 3000,
+    height: 2000,
+    alt: "Boats at dawn",
+    formats: [:jpeg],
+    crops: Crops(:ratio(4, 5)).from(768, :whole),
+    focus: Point { x: 1200, y: 300 },
+  }
+
+  picture = responsive.picture(hero, [], Options { ladder: Ladder { spare_percent: 100 } })
+  Console.print(picture.markup)
+  for file in picture.files {
+    cut = file.region
+    Console.print("{file.path}: cut {cut.width} x {cut.height} at ({cut.left}, {cut.top})")
+  }
+}
+```
+
+```
+<picture>
+  <source media="(min-width: 768px)" type="image/jpeg" srcset="/harbor-1499.jpg 1499w, /harbor-3000.jpg 3000w" sizes="100vw" width="3000" height="2000">
+  <img alt="Boats at dawn" width="1536" height="1920" loading="lazy" src="/harbor-400-0-1600x2000-1536.jpg" srcset="…" sizes="100vw">
+</picture>
+harbor-1499.jpg: cut 3000 x 2000 at (0, 0)
+…
+harbor-400-0-1600x2000-1536.jpg: cut 1600 x 2000 at (400, 0)
+```
+
+To produce a file, cut its `region` out of the source, and scale that to its `width` and `height`.
+
+| Crop | Its region is |
+|-|-|
+| `:whole` | the whole source, which is the default |
+| `:ratio(16, 9)` | the largest of that shape, as near to centered on the `focus` as the source allows |
+| `:rectangle(Rectangle { left: 100, top: 50, width: 500, height: 400 })` | exactly that, whatever the focus |
+
+These are in the source's pixels, from its top left. The default focus is the center. A focus or a rectangle can hold any numbers, so you can pass an editor's on as they are, and `picture` fails if they aren't inside the source. A ratio's numbers are from 1 to 10,000, and others panic, so check one from outside with `RatioTerm.of(n)`.
+
+`picture.ranges` has each range's `screens`, `region` and `sizes`, widest first. A crop gets no range or files if no supported screen shows the image with it. `picture.sizes` covers all of the supported screens, whatever the crops.
+
 ## Options
 | Field | Default | |
 |-|-|-|
@@ -70,30 +118,41 @@ A length is a `Px`: from 0 to 1,000,000 CSS pixels, with up to two decimals. `Px
 | `loading` | `:lazy` | Or `:eager`, or `:priority` for a page's main image |
 | `class` | `""` | The `<img>`'s class |
 
-`picture` fails with a `Problem` if the name isn't a relative path that stays in its folder, if there's no format or more than one of `:jpeg`, `:png` and `:gif`, if a file would be too large for its format, or if no supported screen shows the image. A file's side can be up to 32,768 pixels in AVIF, 16,383 in WebP, 65,500 in JPEG, 1,000,000 in PNG and 65,535 in GIF, which is what their usual libraries will write and read back.
+`picture` fails with a `Problem` if the focus or a rectangle isn't inside the source, if the name isn't a relative path that stays in its folder, if there's no format or more than one of `:jpeg`, `:png` and `:gif`, if a file would be too large for its format, or if no supported screen shows the image. A file's side can be up to 32,768 pixels in AVIF, 16,383 in WebP, 65,500 in JPEG, 1,000,000 in PNG and 65,535 in GIF, which is what their usual libraries will write and read back. That applies to a file as it's cropped.
+
+## Limits
+- **Screens.** Only those in `screens` are supported, which by default is 320 to 3840 CSS pixels. Any other gets the nearest range's crop and formula, and may get a file of the wrong size.
+- **Names.** One that Windows can't store, such as `10:30`, `a?b` or `nul.x`, is accepted. Paths are only distinct within a picture, so don't give another image a name such as `harbor-0-0-500x400`.
+- **The base address.** It's used as given, even if it has a `?` or a `#`, and the path goes at its end, after a `/` if it lacks one. So `/resize?src=` gives `/resize?src=/harbor-295.jpg`, but with `/img?v=2` no address leads to its file.
+- **Area.** Only a file's sides are limited. By default libavif reads no more than 16,384 × 16,384 pixels in all.
 
 ## What's proved
-These hold for every layout, image and set of options, whenever a call returns. The claims are on `picture` and `Sizes.new`, and in proved.stet.
-- **Widths.** The declared width is within a pixel of the layout's exact width, at every supported screen width, in steps of a hundredth of a pixel. `columns`, `Container` and `from` keep all that they're given.
-- **Conditions.** No width condition is hidden: each is the first to match on some supported screen. No element comes after one of the same format, or after one that the table of formats says every browser reads. The one `<img>` is last.
-- **The file that a browser takes.** Suppose that it takes the narrowest file that's at least the declared width times its density, or else the widest. On each supported screen, in the same steps, where the declared width is above 0, at each of the ladder's densities and in every format, that file is that wide or as wide as the source. It's at most `spare_percent` wider than the fewest whole pixels that would do.
-- **Files.** They're the image in each of its formats at each width of the ladder, once each. None is wider or taller than the source, or than the table of formats allows. Each has the source's shape, to the nearest row and with at least one.
+These hold for every layout, image and set of options, whenever a call returns. The claims are on `picture` and the functions that it calls, and in proved.stet.
+- **Ranges.** Each supported screen, in steps of a hundredth of a pixel, is in exactly one range. It's the first whose narrowest screen it reaches, or else the last, which is how a browser reads `media`. Neighbors have different regions. With no crops there's one range, of the whole source.
+- **Crops.** On each of those screens where the image is at least a pixel wide, the range has a file in every format, and all of its files are of the region that the crop there picks. Every region lies inside the source. Checking a focus or a rectangle never panics.
+- **Widths.** On each of those screens, the width that its range declares is within a pixel of the layout's exact width. `columns`, `Container`, `Crops` and `from` keep all that they're given.
+- **Conditions.** No range or width condition is hidden: each is the first to match on some supported screen. Within a range, no element comes after one of the same format, or after one that the table of formats says every browser reads. The one `<img>` is last.
+- **The file that a browser takes.** Suppose that it takes the narrowest file that's at least the declared width times its density, or else the widest. On each of those screens where the declared width is above 0, at each of the ladder's densities and in every format, that file is that wide or as wide as its region. It's at most `spare_percent` wider than the fewest whole pixels that would do.
+- **Files.** They're each range's region in each format at each width of that range's ladder, once each. None is wider or taller than its region, or than the table of formats allows. Each has its region's shape, to the nearest row and with at least one.
 - **Paths.** No two are the same. None has a drive (one character and a colon, at its start), a backslash, a NUL, or a part that's empty, `.` or `..`. This is about the path's text. It says nothing of links inside your folder, or of names that Windows treats specially, such as `nul.x` or one with a later colon.
-- **Markup.** It offers exactly those files, each with its width and under `base_url`. Every element has the result's `sizes`, and the `<img>` has your `alt`, `class` and `loading`.
+- **Markup.** It offers exactly those files, each with its width and under `base_url`. Every element has its range's `sizes`. Those of the wider ranges have their `media` and their widest file's width and height, and the `<img>` has your `alt`, `class` and `loading`.
 - **Escaping.** Whatever the text, std's model of a browser's tokenizer finds just those tags and attributes. No address has whitespace, or a comma at either end, to upset a `srcset`. The part that comes from a file's path decodes back to that path.
-- **Refusals.** An image is refused if its name, its formats or a file's size breaks the rules under Options, or if the ladder is empty, and never otherwise. The ladder isn't empty if the image is at least a pixel wide on some supported screen.
+- **Refusals.** An image is refused if its focus, a rectangle, its name, its formats or a file's size breaks the rules under Options, or if there's no range or a range's ladder is empty, and never otherwise. Those two don't happen if the image is at least a pixel wide on some supported screen.
 
-The layout's exact width is defined by `described_width`, in src/layout.stet. The proofs assume the claims of std and big.
+The layout's exact width is defined by `described_width`, in src/layout.stet, and a crop's region by `Crop.picks`, in src/crop.stet. The proofs assume the claims of std and big.
 
 ## What's only tested
-- **Writing `sizes` as CSS.** The proofs about widths, conditions and the file that a browser takes are about the numbers in `Sizes`. The tests read its text back, and compare it with those numbers and with a separate model of layout.
+- **Writing `sizes` and `media` as CSS.** The proofs about ranges, crops, widths, conditions and the file that a browser takes are about the numbers in `Sizes` and `Screens`. The tests read the text back as a browser would, and compare it with those numbers and with a separate model of layout and crops.
+- Which range hidden screens join, and the crop on a screen where the image is under a pixel wide.
+- That a rectangle is checked even when another crop replaces it on every screen.
+- The order of `files` when there's more than one range.
 - **The table of formats:** each one's extension, media type and longest side, and which ones every browser reads. test/real_codecs.py tries each longest side on a real codec, where libgd is installed.
 - That an address resolves, from a page, to its file under `base_url`.
 - That no shorter ladder would do, and that an image that no screen shows gets no files.
-- The defaults, and which of `bad_name`, `no_formats`, `hidden_format` and `too_large_for` a refused image gets.
+- The defaults, and which problem a refused image gets, other than `never_visible`.
 - That a call with valid input ends, and doesn't panic.
 
 Nothing has been tried in a real browser, which is free to choose a file in another way.
 
 ## What's checked at run time
-The limits on a length, a grid, `Screens`, `Ladder` and an image's sides are checked as you build those values, and breaking one panics. So are a few internal ranges, which only a bug here could break.
+The limits on a length, a grid, `Screens`, `Ladder`, a ratio and an image's sides are checked as you build those values, and breaking one panics. So are a few internal ranges, which only a bug here could break.

@@ -10,6 +10,11 @@ test "a base is a folder, with or without its last slash" {
   expect url(logo, "https://cdn.test/q_80,f%20x") == "https://cdn.test/q_80,f%20x/logo-48.png"
 }
 
+test "the path goes at the end of a base, even after a query or a fragment" {
+  expect url(logo, "/resize?src=") == "/resize?src=/logo-48.png"
+  expect url(logo, "/img#a") == "/img#a/logo-48.png"
+}
+
 test "nothing in an address can split a srcset" {
   expect url(logo, "/my photos\n") == "/my%20photos%0A/logo-48.png"
   expect url(logo, ",a") == "./,a/logo-48.png"
