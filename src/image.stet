@@ -114,6 +114,17 @@ pub fn Image.files(self, widths: [Side]) -> List<File> fails Problem {
     every file in result { file.width <= @width and file.height <= @height }
   }
 
+  claim succeeds == @can_be_offered_at(@whole_source(), widths)
+  claim never fails :never_visible
+  claim if succeeds { @is_offered_at(widths, result) }
+  claim if succeeds {
+    every file in result {
+      file.region == @whole_source() and @is_resized_to(file) and widths.has(file.width)
+    }
+  }
+
+  claim if succeeds and is_ascending(widths) { is_in_order(result) }
+
   @files_of(@whole_source(), widths)
 }
 
