@@ -52,6 +52,7 @@ pub type CropRange = ranging.CropRange
 pub type Options = tags.Options
 pub type Loading = tags.Loading
 pub type Ladder = ladder.Ladder
+pub type WidthStep = ladder.WidthStep
 pub type Density = length.Density
 
 pub data Picture {

@@ -45,7 +45,7 @@ test "columns are one wide with no gap, unless the caller says otherwise" {
 
 test "what a caller leaves out is as README.md says" {
   screens = Screens { min: 320, max: 3840 }
-  ladder = Ladder { densities: [1, 2], spare_percent: 25 }
+  ladder = Ladder { densities: [1, 2], spare_percent: 25, step: 1 }
   expect Options {} == Options { base_url: "/", screens, ladder, loading: :lazy, class: "" }
   expect Screens {} == screens and Ladder {} == ladder
   expect Sizes([]) == Sizes([], screens)
@@ -357,6 +357,68 @@ test "a source that's too tall for its format can be cropped to fit" {
   found = picture(Image { ..tall, crops: Crops(:ratio(1, 1)) }, layout)
   expect shows(found, 0, 19_500, 1000, 1000)
     and dimensions(found.files) == [(500, 500), (1000, 1000)]
+}
+
+fn with_step(step: WidthStep) -> Options { Options { ladder: Ladder { step } } }
+
+fn widths_of(found: Picture) -> List<Side> { found.files.map(file => file.width) }
+
+test "a step rounds the cards' files, and leaves their sizes" {
+  found = picture(harbor, cards, with_step(50))
+  expect widths_of(found) == [300, 350, 400, 450, 550, 650, 800, 950, 1150]
+  expect Ladder { step: 50 }.widths(Sizes(cards), 3000) == widths_of(found)
+
+  img = start_tags(found.markup)[1]
+  expect img.get("src") == "/harbor-1150.jpg"
+  expect img.get("width") == "1150" and img.get("height") == "767"
+  expect value_of(img, "sizes") == value_of(start_tags(picture(harbor, cards).markup)[1], "sizes")
+}
+
+test "with a step, an article shares files with the cards" {
+  article = picture(harbor, [Container(:max_width(760)), Container(:padding(20))], with_step(50))
+  expect widths_of(article) == [350, 400, 450, 550, 650, 800, 1000, 1200, 1450]
+  expect article.files[..6] == picture(harbor, cards, with_step(50)).files[1..7]
+}
+
+test "with a step, two thumbnails have the same files and their own sizes" {
+  width = each(360, 380)
+  found = picture(harbor, [Container(:fixed(Px(width)))], with_step(100))
+  expect found.files.map(file => file.path) == ["harbor-400.jpg", "harbor-800.jpg"]
+  expect dimensions(found.files) == [(400, 267), (800, 533)]
+  expect value_of(start_tags(found.markup)[1], "sizes") == "{width}px"
+}
+
+test "each range of a cropped hero rounds its own files" {
+  hero = Image { ..harbor, crops: Crops(:ratio(4, 5)).from(768, :whole) }
+  found = picture(hero, [], Options { ladder: Ladder { spare_percent: 100, step: 100 } })
+  expect found.markup == """
+    <picture>
+      <source media="(min-width: 768px)" type="image/jpeg" srcset="/harbor-1500.jpg 1500w, /harbor-3000.jpg 3000w" sizes="100vw" width="3000" height="2000">
+      <img alt="Boats" width="1600" height="2000" loading="lazy" src="/harbor-700-0-1600x2000-1600.jpg" srcset="/harbor-700-0-1600x2000-400.jpg 400w, /harbor-700-0-1600x2000-800.jpg 800w, /harbor-700-0-1600x2000-1600.jpg 1600w" sizes="100vw">
+    </picture>
+    """
+
+  expect dimensions(found.files[2..]) == [(400, 500), (800, 1000), (1600, 2000)]
+  expect found.files[2..].all(file => numbers_of(file.region) == (700, 0, 1600, 2000))
+}
+
+test "a step of 1 is the same as none" {
+  found = picture(harbor, cards, with_step(1))
+  expect widths_of(found) == [295, 370, 463, 580, 726, 908, 1136]
+  expect found == picture(harbor, cards)
+}
+
+test "rounding stops at a region's width, though the source is wider" {
+  crops = Crops(:rectangle(Rectangle { left: 100, top: 50, width: 570, height: 400 }))
+  found = picture(Image { ..harbor, crops }, [Container(:fixed(280))], with_step(100))
+  expect dimensions(found.files) == [(300, 211), (570, 400)]
+}
+
+test "a file that's rounded past its format's limit is refused" {
+  mural = Image { ..harbor, width: 20_000, formats: [:webp] }
+  layout = [Container(:fixed(8175))]
+  expect widths_of(picture(mural, layout)) == [8175, 16_350]
+  expect picture(mural, layout, with_step(100)) fails :too_large_for(:webp)
 }
 
 fn numbers_of(region: Region) -> (Int, Int, Int, Int) {

@@ -8,10 +8,14 @@ import ./sizes { Sizes }
 // The pixels along one side of an image. The limit is that of a PNG's header.
 pub type Side = Int where 1 <= it <= 0x7fff_ffff
 
+// The pixels between one round file width and the next.
+pub type WidthStep = Int where 1 <= it <= 10_000
+
 // What the files have to provide.
 pub data Ladder {
   densities: List<Density> = [1, 2],  // the kinds of screen that get a sharp image
   spare_percent: Size = 25,           // how much wider than it needs a screen's file may be
+  step: WidthStep = 1,                // what widths are multiples of, wherever they can be
 } where densities.size > 0
 
 // The file widths that a range of screens would ideally have, at one density.
@@ -19,12 +23,15 @@ data Need { least: Size, most: Size }
 
 // Returns the widths to offer, narrowest first. There are none if the image is never visible.
 //
-// It takes the widest need, and then each time the widest that the last file is too wide for. No
-// shorter list would serve them all.
+// It rounds up the widest need, and then each time the widest that the last file is too wide for.
+// With a step of 1, no shorter list would serve them all.
 pub fn Ladder.widths(self, sizes: Sizes, source_width: Side) -> List<Side> {
   claim every width in result { width <= source_width }
   claim every at in 1..result.size { result[at - 1] < result[at] }
-  claim every at in 1..result.size { @is_too_wide_for(result[at], result[at - 1]) }
+
+  // A file is less than a step above a need that the next is too wide for.
+  claim every at in 1..result.size { @is_too_wide_for(result[at], result[at - 1] - @step + 1) }
+
   claim every range in sizes.ranges {
     every density in @densities { @serves_range(result, range, density, source_width) }
   }
@@ -51,17 +58,21 @@ pub fn Ladder.widths(self, sizes: Sizes, source_width: Side) -> List<Side> {
 
   needs = @needs(sizes, source_width)
   var widths = List<Side>(), limit: Size = source_width
-  while widest_need(needs, limit) is some(width) {
+  while widest_need(needs, limit) is some(need) {
     decreases limit
     invariant limit <= source_width and every offered in widths { offered <= source_width }
-    invariant every at in 1..widths.size { @is_too_wide_for(widths[at - 1], widths[at]) }
+    invariant every at in 1..widths.size {
+      widths[at] < widths[at - 1] and @is_too_wide_for(widths[at - 1], widths[at] - @step + 1)
+    }
+
     invariant widths.size == 0 or @is_too_wide_for(widths[widths.size - 1], limit)
     invariant every needed in limit + 1..=source_width {
       if is_needed(needs, needed) { @serves(widths, needed) }
     }
 
+    width = @rounded(need, source_width)
     widths.push(width)
-    limit = (width * 100).ceil_div(100 + @spare_percent) - 1
+    limit = @least_served_by(width) - 1
   }
 
   widths.reverse()
@@ -72,6 +83,25 @@ pub fn Ladder.widths(self, sizes: Sizes, source_width: Side) -> List<Side> {
   }
 
   widths
+}
+
+// Returns the width of the file for a need: the next multiple of the step, or the source's width if
+// that's less. If that would be wasteful, the need stays as it is.
+fn Ladder.rounded(self, need: Side, source_width: Side) -> Side {
+  proved require need <= source_width
+  claim need <= result <= source_width and result < need + @step
+  claim not @is_too_wide_for(result, need)
+
+  width = Side(min(need.round_up(@step), source_width))
+  if need >= @least_served_by(width) { width } else { need }
+}
+
+// Returns the narrowest need that a file isn't too wide for.
+fn Ladder.least_served_by(self, width: Side) -> Side {
+  claim result <= width
+  claim every needed: Size { @is_too_wide_for(width, needed) == (needed < result) }
+
+  (width * 100).ceil_div(100 + @spare_percent)
 }
 
 fn Ladder.needs(self, sizes: Sizes, source_width: Side) -> List<Need> {

@@ -42,6 +42,48 @@ test "with nothing to spare, every width gets its own file" {
   expect widths_for([Container(:max_width(323))], 4000, exact) == [320, 321, 322, 323]
 }
 
+test "a need is rounded up to the step, unless it's a multiple already" {
+  expect widths_for([Container(:fixed(300))], 3000, Ladder { step: 100 }) == [300, 600]
+  expect widths_for([Container(:fixed(333.33))], 3000, Ladder { step: 50 }) == [350, 700]
+}
+
+test "the rounded file decides the next" {
+  layout = [Container(:fixed(390))]
+  expect widths_for(layout, 3000, Ladder { densities: [1, 1.2] }) == [468]
+  expect widths_for(layout, 3000, Ladder { densities: [1, 1.2], step: 100 }) == [400, 500]
+}
+
+test "rounding stops at the source's width" {
+  expect widths_for([Container(:fixed(555))], 1130, Ladder { step: 50 }) == [600, 1130]
+  expect widths_for([], 499, Ladder { step: 100 }) == [400, 499]
+  expect widths_for([], 1, Ladder { step: 10_000 }) == [1]
+
+  // The multiple, 2,147,490,000, is more than any side can be.
+  dense = Ladder { densities: [1_000_000], step: 10_000 }
+  expect widths_for([], Side(0x7fff_ffff), dense).last() == 0x7fff_ffff
+}
+
+test "a need stays as it is if rounding would leave too much to spare" {
+  ladder = Ladder { step: 100 }
+  expect widths_for([Container(:fixed(48))], 3000, ladder) == [48, 100]
+  expect widths_for([Container(:fixed(48))], 70, ladder) == [48, 70]
+  expect widths_for([Container(:fixed(320))], 3000, ladder) == [400, 700]
+  expect widths_for([Container(:fixed(319))], 3000, ladder) == [319, 700]
+  expect widths_for([Container(:fixed(360))], 3000, Ladder { step: 10_000 }) == [360, 720]
+
+  exact = Ladder { densities: [1], spare_percent: 0, step: 2 }
+  expect widths_for([Container(:max_width(323))], 4000, exact) == [320, 321, 322, 323]
+}
+
+test "with no end to spare, one file serves every screen" {
+  lavish = Ladder { spare_percent: 1 << 56, step: 10_000 }
+  expect widths_for([], 30_000, lavish) == [10_000]
+}
+
+test "a step is from 1 to 10,000" {
+  expect WidthStep.of(each(1, 10_000)) is not none and WidthStep.of(each(-1, 0, 10_001)) is none
+}
+
 type SourceWidth = Int where 1 <= it <= 3000
 
 test "the ladder is as short as a search of every screen finds" (
