@@ -115,9 +115,11 @@ test "the markup follows the caller's screens and ladder" (
   source_width: SourceWidth,
   quarters: [Quarters; 2],
   spare_percent: u8,
+  step: WidthStep,
 ) {
   probes = [a, b, c].sorted()
-  ladder = Ladder { densities: quarters.map(count => Density.units(250 * count)), spare_percent }
+  densities: List<Density> = quarters.map(count => Density.units(250 * count))
+  ladder = Ladder { densities, spare_percent, step: each(1, 50, step) }
   options = Options { screens: Screens { min: probes[0], max: probes[2] }, ladder }
   image = Image { ..ann, width: source_width, height: 1, formats: [:avif, :webp, :gif] }
   found = picture(image, layout_of(page), options) catch :never_visible {
@@ -215,8 +217,9 @@ test "extreme numbers still give a picture, if its files fit their format" (
   density: Density,
   width: Side,
   height: Side,
+  step: WidthStep,
 ) {
-  options = Options { screens, ladder: Ladder { densities: [1, density] } }
+  options = Options { screens, ladder: Ladder { densities: [1, density], step: each(1, step) } }
   image = Image { ..ann, width, height, formats: [:png] }
   shown = layout + [Container(:min_width(1))]
   widest = options.ladder.widths(Sizes(shown, screens), width).last() else panic("it's visible")
@@ -512,7 +515,7 @@ test "the ranges are the model's, and each is like a picture of its own" (
   photo: Photo,
   narrowest: Extent,
 ) {
-  options = Options { screens: Screens { min: each(0, narrowest) } }
+  options = Options { ..with_step(each(1, 50)), screens: Screens { min: each(0, narrowest) } }
   image = image_of(photo, [:avif, :png])
   expected = modeled_ranges(page, photo, options.screens)
   found = picture(image, layout_of(page), options) catch :never_visible {
@@ -531,7 +534,7 @@ test "the ranges are the model's, and each is like a picture of its own" (
       formats: image.formats,
     }
 
-    alone = picture(source, layout_of(page), Options { screens: range.screens })
+    alone = picture(source, layout_of(page), Options { ..options, screens: range.screens })
     offered = elements[2 * at..2 * at + 2].flat_map(tag => read_srcset(value_of(tag, "srcset")))
     files = offered.filter_map(one => found.files.first_where(file => one.url == "/{file.path}"))
     expect range.sizes == alone.sizes and dimensions(files) == dimensions(alone.files)
@@ -543,6 +546,24 @@ test "the ranges are the model's, and each is like a picture of its own" (
   }
 
   expect found.files.map(file => "/{file.path}") == addresses
+}
+
+test "the step changes no sizes, media or region" (
+  page: List<Element>,
+  photo: Photo,
+  step: WidthStep,
+) {
+  image = image_of(photo, [:avif, :png])
+  options = with_step(each(step, 50))
+  plain = picture(image, layout_of(page)) catch :never_visible {
+    expect picture(image, layout_of(page), options) fails :never_visible
+    return
+  }
+
+  found = picture(image, layout_of(page), options)
+  expect found.sizes == plain.sizes and found.ranges == plain.ranges
+  expect start_tags(found.markup).map(tag => (tag.name, tag.get("media"), tag.get("sizes")))
+    == start_tags(plain.markup).map(tag => (tag.name, tag.get("media"), tag.get("sizes")))
 }
 
 test "no focus or rectangle panics, or gives a region outside the source" (

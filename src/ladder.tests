@@ -86,13 +86,8 @@ test "a step is from 1 to 10,000" {
 
 type SourceWidth = Int where 1 <= it <= 3000
 
-test "the ladder is as short as a search of every screen finds" (
-  page: List<Element>,
-  source_width: SourceWidth,
-  spare_percent: u8,
-) {
-  sizes = Sizes(layout_of(page), Screens { min: 320, max: 420 })
-
+// Returns every width that some screen needs at a density of 1 or 2, widest first.
+fn searched_needs(sizes: Sizes, source_width: Side) -> List<Int> {
   // At twice the density, a quarter of a pixel can't skip a width.
   var needed = Set<Int>()
   for range in sizes.ranges {
@@ -104,11 +99,41 @@ test "the ladder is as short as a search of every screen finds" (
     }
   }
 
+  needed.keys().filter(width => width > 0).sorted().reversed()
+}
+
+test "the ladder is as short as a search of every screen finds" (
+  page: List<Element>,
+  source_width: SourceWidth,
+  spare_percent: u8,
+) {
+  sizes = Sizes(layout_of(page), Screens { min: 320, max: 420 })
   var expected = List<Int>()
-  for width in reverse needed.keys().sorted() {
+  for width in searched_needs(sizes, source_width) {
     is_served = expected.any(file => file * 100 <= width * (100 + Int(spare_percent)))
-    if width > 0 and not is_served { expected.push(width) }
+    if not is_served { expected.push(width) }
   }
 
   expect Ladder { spare_percent }.widths(sizes, source_width) == expected.reversed()
+}
+
+test "with a step, the ladder is what rounding each need in turn gives" (
+  page: List<Element>,
+  source_width: SourceWidth,
+  spare_percent: u8,
+  any_step: WidthStep,
+) {
+  step = each(any_step, 7, 50, 100)
+  sizes = Sizes(layout_of(page), Screens { min: 320, max: 420 })
+  var expected = List<Int>()
+  for need in searched_needs(sizes, source_width) {
+    allowed = need * (100 + Int(spare_percent)) / 100
+    if expected.any(file => file <= allowed) { continue }
+
+    var width = need
+    while width % step != 0 and width < source_width { width += 1 }
+    expected.push(if width <= allowed { width } else { need })
+  }
+
+  expect Ladder { spare_percent, step }.widths(sizes, source_width) == expected.reversed()
 }
