@@ -2,11 +2,11 @@
 // its markup, files and ranges are made from what `offers_of` returns.
 
 import ./responsive {
-  Container, Crops, Density, File, Format, Image, Options, Px, Side, columns, picture,
+  Container, Crops, Density, File, Format, Image, Options, Px, Side, WidthStep, columns, picture,
 }
 import ./src/element { a_picture_reads_back, reads_as_picture }
 import ./src/image { is_in_order, is_inside_folder }
-import ./src/ladder { is_taken }
+import ./src/ladder { Ladder, is_taken }
 import ./src/layout { Exact, content_width, is_shown }
 import ./src/ranges { Offer, offers_of }
 import ./src/sizes { first_match }
@@ -150,6 +150,26 @@ pub proof fn no_crops_give_one_range(image: Image, layout: [Container], options:
       and only.range.region == image.whole_source()
       and only.range.sizes == found.sizes
       and only.files == found.files
+  }
+}
+
+// The step changes no sizes, no range's screens and no region, in the result or in the markup.
+pub proof fn a_step_changes_only_files(
+  image: Image,
+  layout: [Container],
+  options: Options,
+  step: WidthStep,
+) {
+  spec stepped = Options { ..options, ladder: Ladder { ..options.ladder, step } }
+  claim if picture(image, layout, options) returns a and picture(image, layout, stepped) returns b {
+    a.sizes == b.sizes and a.ranges == b.ranges
+  }
+
+  claim if offers_of(image, layout, options.screens, options.ladder) returns a
+      and offers_of(image, layout, stepped.screens, stepped.ladder) returns b {
+    a.size == b.size and every at, offer in a {
+      offer.range == b[at].range and offer.media == b[at].media and offer.sizes == b[at].sizes
+    }
   }
 }
 

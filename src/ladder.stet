@@ -29,6 +29,9 @@ pub fn Ladder.widths(self, sizes: Sizes, source_width: Side) -> List<Side> {
   claim every width in result { width <= source_width }
   claim every at in 1..result.size { result[at - 1] < result[at] }
 
+  // Each is a multiple of the step, wherever it can be.
+  claim every width in result { @is_round_enough(width, source_width) }
+
   // A file is less than a step above a need that the next is too wide for.
   claim every at in 1..result.size { @is_too_wide_for(result[at], result[at - 1] - @step + 1) }
 
@@ -61,6 +64,7 @@ pub fn Ladder.widths(self, sizes: Sizes, source_width: Side) -> List<Side> {
   while widest_need(needs, limit) is some(need) {
     decreases limit
     invariant limit <= source_width and every offered in widths { offered <= source_width }
+    invariant every offered in widths { @is_round_enough(offered, source_width) }
     invariant every at in 1..widths.size {
       widths[at] < widths[at - 1] and @is_too_wide_for(widths[at - 1], widths[at] - @step + 1)
     }
@@ -90,7 +94,7 @@ pub fn Ladder.widths(self, sizes: Sizes, source_width: Side) -> List<Side> {
 fn Ladder.rounded(self, need: Side, source_width: Side) -> Side {
   proved require need <= source_width
   claim need <= result <= source_width and result < need + @step
-  claim not @is_too_wide_for(result, need)
+  claim not @is_too_wide_for(result, need) and @is_round_enough(result, source_width)
 
   width = Side(min(need.round_up(@step), source_width))
   if need >= @least_served_by(width) { width } else { need }
@@ -176,6 +180,15 @@ pub spec fn Ladder.suits(
   (declared.is_covered_by(width, screen, density) or width == source_width) and every sharp: Side {
     not (declared.is_covered_by(sharp, screen, density) and @is_too_wide_for(width, sharp))
   }
+}
+
+// Whether a width is a multiple of the step or the source's own, or else neither the next multiple
+// nor the source's width could take its place without too much to spare.
+spec fn Ladder.is_round_enough(self, width: Int, source_width: Int) -> Bool {
+  width % @step == 0
+    or width == source_width
+    or @is_too_wide_for(width - width % @step + @step, width)
+      and @is_too_wide_for(source_width, width)
 }
 
 spec fn is_needed(needs: [Need], width: Int) -> Bool {
