@@ -96,6 +96,8 @@ fn Ladder.rounded(self, need: Side, source_width: Side) -> Side {
   claim need <= result <= source_width and result < need + @step
   claim not @is_too_wide_for(result, need) and @is_round_enough(result, source_width)
 
+  if @step == 1 { return need }  // This saves two divisions for each file.
+
   width = Side(min(need.round_up(@step), source_width))
   if need >= @least_served_by(width) { width } else { need }
 }
