@@ -109,16 +109,38 @@ These are in the source's pixels, from its top left. The default focus is the ce
 
 `picture.ranges` has each range's `screens`, `region` and `sizes`, widest first. A crop gets no range or files if no supported screen shows the image with it. `picture.sizes` covers all of the supported screens, whatever the crops.
 
+## Sharing files between layouts
+Each layout gets the widths that suit it best, so two layouts of one photo seldom have a file in common. Give them the same `step`, and widths are rounded up to its multiples:
+
+```stet
+options = Options { ladder: Ladder { step: 50 } }
+```
+
+| Layout | With no step | With a step of 50 |
+|-|-|-|
+| The cards above | 295, 370, 463, 580, 726, 908, 1136 | 300, 350, 400, 450, 550, 650, 800, 950, 1150 |
+| `:max_width(760)`, then `:padding(20)` | 299, 375, 469, 587, 735, 920, 1151, 1440 | 350, 400, 450, 550, 650, 800, 1000, 1200, 1450 |
+
+Together those need 12 files in place of 15. The cost is that one layout alone may get a few more files, as the cards get nine in place of seven. The less there is to spare, the more it may get.
+
+The widest need is rounded up first, then the widest need that the rounded file is too wide for, and so on. Each range of a cropped image does that for its own files, and so does `Ladder.widths`. A file's height and path follow from its rounded width. The step never changes a `sizes`, a range's screens or a region.
+
+Two kinds of file aren't a multiple:
+- Rounding stops at the region's width. With a step of 50, a source of 1130 pixels gives a need of 1110 a file of 1130.
+- A need stays as it is if rounding would leave more than `spare_percent` to spare. With a step of 100, a 48px avatar has files of 48 and 100.
+
+A step is from 1 to 10,000, and others panic, so check one from outside with `WidthStep.of(n)`.
+
 ## Options
 | Field | Default | |
 |-|-|-|
 | `base_url` | `"/"` | The address of the folder that the files' paths start from |
 | `screens` | `Screens { min: 320, max: 3840 }` | The screen widths to support |
-| `ladder` | `Ladder { densities: [1, 2], spare_percent: 25 }` | The pixel densities to be sharp at, and how much wider than needed a file may be. More to spare means fewer files |
+| `ladder` | `Ladder { densities: [1, 2], spare_percent: 25, step: 1 }` | The pixel densities to be sharp at, how much wider than needed a file may be, and the step that widths are rounded up to. More to spare means fewer files |
 | `loading` | `:lazy` | Or `:eager`, or `:priority` for a page's main image |
 | `class` | `""` | The `<img>`'s class |
 
-`picture` fails with a `Problem` if the focus or a rectangle isn't inside the source, if the name isn't a relative path that stays in its folder, if there's no format or more than one of `:jpeg`, `:png` and `:gif`, if a file would be too large for its format, or if no supported screen shows the image. A file's side can be up to 32,768 pixels in AVIF, 16,383 in WebP, 65,500 in JPEG, 1,000,000 in PNG and 65,535 in GIF, which is what their usual libraries will write and read back. That applies to a file as it's cropped.
+`picture` fails with a `Problem` if the focus or a rectangle isn't inside the source, if the name isn't a relative path that stays in its folder, if there's no format or more than one of `:jpeg`, `:png` and `:gif`, if a file would be too large for its format, or if no supported screen shows the image. A file's side can be up to 32,768 pixels in AVIF, 16,383 in WebP, 65,500 in JPEG, 1,000,000 in PNG and 65,535 in GIF, which is what their usual libraries will write and read back. That applies to a file as it's cropped and rounded, so a step can take one over the limit.
 
 ## Limits
 - **Screens.** Only those in `screens` are supported, which by default is 320 to 3840 CSS pixels. Any other gets the nearest range's crop and formula, and may get a file of the wrong size.
@@ -134,6 +156,7 @@ These hold for every layout, image and set of options, whenever a call returns. 
 - **Conditions.** No range or width condition is hidden: each is the first to match on some supported screen. Within a range, no element comes after one of the same format, or after one that the table of formats says every browser reads. The one `<img>` is last.
 - **The file that a browser takes.** Suppose that it takes the narrowest file that's at least the declared width times its density, or else the widest. On each of those screens where the declared width is above 0, at each of the ladder's densities and in every format, that file is that wide or as wide as its region. It's at most `spare_percent` wider than the fewest whole pixels that would do.
 - **Files.** They're each range's region in each format at each width of that range's ladder, once each. None is wider or taller than its region, or than the table of formats allows. Each has its region's shape, to the nearest row and with at least one.
+- **The step.** Each width in a ladder is a multiple of the step, or is its region's width, or else both the next multiple and the region's width are more than `spare_percent` wider than it. Two pictures that differ only in their step have the same `sizes`, `media`, screens and regions.
 - **Paths.** No two are the same. None has a drive (one character and a colon, at its start), a backslash, a NUL, or a part that's empty, `.` or `..`. This is about the path's text. It says nothing of links inside your folder, or of names that Windows treats specially, such as `nul.x` or one with a later colon.
 - **Markup.** It offers exactly those files, each with its width and under `base_url`. Every element has its range's `sizes`. Those of the wider ranges have their `media` and their widest file's width and height, and the `<img>` has your `alt`, `class` and `loading`.
 - **Escaping.** Whatever the text, std's model of a browser's tokenizer finds just those tags and attributes. No address has whitespace, or a comma at either end, to upset a `srcset`. The part that comes from a file's path decodes back to that path.
@@ -148,7 +171,8 @@ The layout's exact width is defined by `described_width`, in src/layout.stet, an
 - The order of `files` when there's more than one range.
 - **The table of formats:** each one's extension, media type and longest side, and which ones every browser reads. test/real_codecs.py tries each longest side on a real codec, where libgd is installed.
 - That an address resolves, from a page, to its file under `base_url`.
-- That no shorter ladder would do, and that an image that no screen shows gets no files.
+- Which widths a ladder picks: that they're the needs rounded up from the widest down, and that a step of 1 rounds nothing.
+- That with a step of 1 no shorter ladder would do, and that an image that no screen shows gets no files.
 - The defaults, and which problem a refused image gets, other than `never_visible`.
 - That a call with valid input ends, and doesn't panic.
 
