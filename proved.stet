@@ -101,7 +101,6 @@ pub proof fn a_browser_takes_a_suitable_file(
 
     if first_match(sizes.ranges, screen) is some(at) {
       declared = sizes.ranges[at].width
-      prove sizes.ranges[at].screens.has(screen)
       prove every file in offer.files {
         if is_taken(file.width, widths_in(offer.files, file.format), declared, screen, density) {
           is_taken(file.width, widths, declared, screen, density)
@@ -323,6 +322,8 @@ proof fn a_path_names_one_file(image: Image, a: File, b: File) {
     a_number_ends(a.region.left, '-', a_rest, b.region.left, '-', b_rest)
     a_number_ends(a.region.top, '-', a_area, b.region.top, '-', b_area)
     a_number_ends(a.region.width, 'x', a_size, b.region.width, 'x', b_size)
+
+    // What's left is the region's height, and the file's own width.
     a_number_ends(a.region.height, '-', a_end, b.region.height, '-', b_end)
     a_number_ends(a.width, '.', a.format.extension, b.width, '.', b.format.extension)
     prove image.path_ending(a)

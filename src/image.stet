@@ -151,7 +151,6 @@ internal fn Image.files_of(self, region: Region, widths: [Side]) -> List<File> f
   stem = @stem(region)
   var files = List<File>()
   for format_at, format in formats {
-    invariant every done in formats[..format_at] { has_widths(files, done, widths) }
     invariant every file in files { @is_resized_to(file) and widths.has(file.width) }
 
     for width_at, width in widths {

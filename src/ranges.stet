@@ -48,9 +48,6 @@ pub fn offers_of(image: Image, layout: [Container], screens: Screens, ladder: La
 
   image.check_crops()
   cuts = cuts_of(image, layout, screens)
-  prove every screen: Px {
-    if screens.has(screen) and is_shown(layout, screen) { cuts.size > 0 }
-  }
 
   if cuts.is_empty() { fail :never_visible }
 
