@@ -140,7 +140,14 @@ A step is from 1 to 10,000, and others panic, so check one from outside with `Wi
 | `loading` | `:lazy` | Or `:eager`, or `:priority` for a page's main image |
 | `class` | `""` | The `<img>`'s class |
 
-`picture` fails with a `Problem` if the focus or a rectangle isn't inside the source, if the name isn't a relative path that stays in its folder, if there's no format or more than one of `:jpeg`, `:png` and `:gif`, if a file would be too large for its format, or if no supported screen shows the image. A file's side can be up to 32,768 pixels in AVIF, 16,383 in WebP, 65,500 in JPEG, 1,000,000 in PNG and 65,535 in GIF, which is what their usual libraries will write and read back. That applies to a file as it's cropped and rounded, so a step can take one over the limit.
+`picture` fails with a `Problem` if:
+- the focus or a rectangle isn't inside the source, or a rectangle is empty
+- the name has a drive (one character and a colon, at its start), a backslash, a NUL, or a part that's empty, `.` or `..`. So even `./harbor` is refused
+- there's no format, or more than one of `:jpeg`, `:png` and `:gif`
+- a file would be too large for its format
+- no supported screen shows the image
+
+A file's side can be up to 32,768 pixels in AVIF, 16,383 in WebP, 65,500 in JPEG, 1,000,000 in PNG and 65,535 in GIF, which is what their usual libraries will write and read back. That applies to a file as it's cropped and rounded, so a step can take one over the limit.
 
 ## Limits
 - **Screens.** Only those in `screens` are supported, which by default is 320 to 3840 CSS pixels. Any other gets the nearest range's crop and formula, and may get a file of the wrong size.
@@ -149,20 +156,20 @@ A step is from 1 to 10,000, and others panic, so check one from outside with `Wi
 - **Area.** Only a file's sides are limited. By default libavif reads no more than 16,384 × 16,384 pixels in all.
 
 ## What's proved
-These hold for every layout, image and set of options, whenever a call returns. The claims are on `picture` and the functions that it calls, and in proved.stet.
-- **Ranges.** Each supported screen, in steps of a hundredth of a pixel, is in exactly one range. It's the first whose narrowest screen it reaches, or else the last, which is how a browser reads `media`. Neighbors have different regions. With no crops there's one range, of the whole source.
-- **Crops.** On each of those screens where the image is at least a pixel wide, the range has a file in every format, and all of its files are of the region that the crop there picks. Every region lies inside the source. Checking a focus or a rectangle never panics.
-- **Widths.** On each of those screens, the width that its range declares is within a pixel of the layout's exact width. `columns`, `Container`, `Crops` and `from` keep all that they're given.
-- **Conditions.** No range or width condition is hidden: each is the first to match on some supported screen. Within a range, no element comes after one of the same format, or after one that the table of formats says every browser reads. The one `<img>` is last.
-- **The file that a browser takes.** Suppose that it takes the narrowest file that's at least the declared width times its density, or else the widest. On each of those screens where the declared width is above 0, at each of the ladder's densities and in every format, that file is that wide or as wide as its region. It's at most `spare_percent` wider than the fewest whole pixels that would do.
-- **Files.** They're each range's region in each format at each width of that range's ladder, once each. None is wider or taller than its region, or than the table of formats allows. Each has its region's shape, to the nearest row and with at least one.
-- **The step.** Each width in a ladder is a multiple of the step, or is its region's width, or else both the next multiple and the region's width are more than `spare_percent` wider than it. Two pictures that differ only in their step have the same `sizes`, `media`, screens and regions.
-- **Paths.** No two are the same. None has a drive (one character and a colon, at its start), a backslash, a NUL, or a part that's empty, `.` or `..`. This is about the path's text. It says nothing of links inside your folder, or of names that Windows treats specially, such as `nul.x` or one with a later colon.
-- **Markup.** It offers exactly those files, each with its width and under `base_url`. Every element has its range's `sizes`. Those of the wider ranges have their `media` and their widest file's width and height, and the `<img>` has your `alt`, `class` and `loading`.
-- **Escaping.** Whatever the text, std's model of a browser's tokenizer finds just those tags and attributes. No address has whitespace, or a comma at either end, to upset a `srcset`. The part that comes from a file's path decodes back to that path.
-- **Refusals.** An image is refused if its focus, a rectangle, its name, its formats or a file's size breaks the rules under Options, or if there's no range or a range's ladder is empty, and never otherwise. Those two don't happen if the image is at least a pixel wide on some supported screen.
+These hold for every layout, image and set of options, whenever a call returns. A *screen* is any supported screen width, to a hundredth of a pixel. A *range* is one of `picture.ranges`, and its *ladder* is the list of its files' widths.
+- **Ranges.** Each screen is in exactly one range, and that's the range that a browser picks by `media`. Neighboring ranges have different regions. With no crops there's one range, of the whole source.
+- **Crops.** On each screen where the image is at least a pixel wide, the range has a file in every format, and all of its files show the crop that you asked for there. Every region lies inside the source. Checking a focus or a rectangle never panics.
+- **Widths.** On each screen, the declared width is within a pixel of the layout's exact width. `columns`, `Container`, `Crops` and `from` keep all that they're given.
+- **Conditions.** No condition in a `media` or a `sizes` is hidden: each is the first to match on some screen. Within a range, no element comes after one of the same format, or after one whose format every browser reads. The one `<img>` is last.
+- **The file that a browser takes.** It's sharp, or else as wide as its region, and at most `spare_percent` wider than the fewest whole pixels that would be sharp. That holds in every format, at each density that you list, on each screen where the declared width is above 0. It supposes that a browser takes the narrowest file that's at least the declared width times its density, or else the widest.
+- **Files.** Each range has a file of its region in each format at each width of its ladder. `files` lists just those, once each. None is wider or taller than its region, or than its format allows. Each has its region's shape, to the nearest row, and has at least one row.
+- **The step.** Each file's width is a multiple of the step, with two exceptions: a file as wide as its region, and one that would grow by more than `spare_percent` if it were rounded up. A step can get an image refused, but otherwise it changes no `sizes`, `media`, screens or region.
+- **Paths.** No two in one picture are the same. None has a drive (one character and a colon, at its start), a backslash, a NUL, or a part that's empty, `.` or `..`. This is about the path's text. It says nothing of links inside your folder, or of names that Windows treats specially, such as `nul.x` or one with a later colon.
+- **Markup.** It offers exactly the files in `files`, each with its width, and with its path added to `base_url`. Every element has its range's `sizes`. In all but the narrowest range, each also has the range's `media` and its widest file's width and height. The `<img>` has your `alt`, `class` and `loading`.
+- **Escaping.** No text of yours can add a tag or an attribute, or leave one open, as std's model of a browser reads the markup. No address has whitespace, or a comma at either end, to upset a `srcset`. The part that comes from a file's path decodes back to that path.
+- **Refusals.** An image is refused if its focus, a rectangle, its name, its formats or a file's size breaks the rules under Options. If it's at least a pixel wide on some screen, it's refused for no other reason.
 
-The layout's exact width is defined by `described_width`, in src/layout.stet, and a crop's region by `Crop.picks`, in src/crop.stet. The proofs assume the claims of std and big.
+The claims are on `picture` and the functions that it calls, and in proved.stet. The layout's exact width is defined by `described_width`, in src/layout.stet, and a crop's region by `Crop.picks`, in src/crop.stet. The proofs assume the claims of std and big.
 
 ## What's only tested
 - **Writing `sizes` and `media` as CSS.** The proofs about ranges, crops, widths, conditions and the file that a browser takes are about the numbers in `Sizes` and `Screens`. The tests read the text back as a browser would, and compare it with those numbers and with a separate model of layout and crops.
@@ -171,8 +178,8 @@ The layout's exact width is defined by `described_width`, in src/layout.stet, an
 - The order of `files` when there's more than one range.
 - **The table of formats:** each one's extension, media type and longest side, and which ones every browser reads. test/real_codecs.py tries each longest side on a real codec, where libgd is installed.
 - That an address resolves, from a page, to its file under `base_url`.
-- Which widths a ladder picks: that they're the needs rounded up from the widest down, and that a step of 1 rounds nothing.
-- That with a step of 1 no shorter ladder would do, and that an image that no screen shows gets no files.
+- **Which widths a ladder has, and how many:** that they're the needs rounded up from the widest down, and that with a step of 1 nothing is rounded and no shorter ladder would do.
+- That an image that no screen shows is refused.
 - The defaults, and which problem a refused image gets, other than `never_visible`.
 - That a call with valid input ends, and doesn't panic.
 
