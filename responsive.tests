@@ -424,6 +424,31 @@ test "a file that's rounded past its format's limit is refused" {
   expect picture(mural, layout, with_step(100)) fails :too_large_for(:webp)
 }
 
+const section: Container = Container(:fixed(0)).from(1000, :fill)
+
+test "a hero for wide screens offers phones a file of one pixel" {
+  found = picture(harbor, [section], Options { loading: each(Loading.all) })
+  expect widths_of(found) == [1, 1227, 1535, 1919, 2399, 3000]
+  expect found.files[0].path == "harbor-1.jpg" and found.files[0].height == 1
+  expect Ladder {}.widths(Sizes([section]), 3000) == widths_of(found)
+  expect widths_of(picture(harbor, [section], with_step(100)))
+    == [1, 1100, 1300, 1600, 2000, 2400, 3000]
+
+  img = start_tags(found.markup)[1]
+  expect img.get("sizes") == "(min-width: 1000px) 100vw, 0px"
+  expect img.get("src") == "/harbor-3000.jpg"
+}
+
+test "only the range with hidden screens offers a file for them" {
+  image = Image { ..harbor, crops: Crops(:ratio(1, 1)).from(600, :whole) }
+  found = picture(image, [Container(:fixed(300)).from(1000, :fixed(0))])
+  [_, source, img] = start_tags(found.markup) else panic("there are two elements")
+  expect source.get("sizes") == "(min-width: 1000px) 0px, 300px"
+  expect source.get("srcset") == "/harbor-1.jpg 1w, /harbor-300.jpg 300w, /harbor-600.jpg 600w"
+  expect img.get("srcset")
+    == "/harbor-500-0-2000x2000-300.jpg 300w, /harbor-500-0-2000x2000-600.jpg 600w"
+}
+
 fn numbers_of(region: Region) -> (Int, Int, Int, Int) {
   (region.left, region.top, region.width, region.height)
 }
