@@ -97,9 +97,9 @@ test "a browser gets a file that's sharp and not wasteful" (
     expect (declared - shown).abs() < 1.0
 
     for density in [1.0, 2.0] {
-      needed = min(device_pixels(declared, density), F64(source_width))
+      needed = device_pixels(declared, density).clamp(1.0, F64(source_width))
       taken = F64(taken_width(value_of(tag, "srcset"), declared, density))
-      expect needed == 0.0 or needed <= taken <= needed * 1.25
+      expect needed <= taken <= needed * 1.25
     }
   }
 }
@@ -134,10 +134,9 @@ test "the markup follows the caller's screens and ladder" (
       expect (declared - laid_out_width(page, screen)).abs() < 1.0
 
       for density in ladder.densities {
-        needed = min(device_pixels(declared, F64(density)), F64(source_width))
+        needed = device_pixels(declared, F64(density)).clamp(1.0, F64(source_width))
         taken = F64(taken_width(value_of(tag, "srcset"), declared, F64(density)))
-        expect needed == 0.0
-          or needed <= taken and taken * 100.0 <= needed * (100.0 + F64(spare_percent))
+        expect needed <= taken and taken * 100.0 <= needed * (100.0 + F64(spare_percent))
       }
     }
   }
@@ -500,8 +499,8 @@ test "whichever format a browser reads, it gets a sharp file of the crop that wa
         expect file.format == format and file.width == width
         expect shown < 0.01 or numbers_of(file.region) == asked_region(photo, screen)
 
-        needed = min(device_pixels(declared, density), F64(file.region.width))
-        expect needed == 0.0 or needed <= F64(width) <= needed * 1.25
+        needed = device_pixels(declared, density).clamp(1.0, F64(file.region.width))
+        expect needed <= F64(width) <= needed * 1.25
       }
     }
   }

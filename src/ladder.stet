@@ -150,7 +150,7 @@ fn widest_need(needs: [Need], limit: Size) -> Side? {
   if widest == 0 { none } else { widest }
 }
 
-// Whether a browser takes the file of this width for an image that's shown. It takes the narrowest
+// Whether a browser takes the file of this width, even for a hidden image. It takes the narrowest
 // that's at least the declared width times its density, or else the widest.
 pub spec fn is_taken(
   width: Int,
@@ -159,14 +159,13 @@ pub spec fn is_taken(
   screen: Px,
   density: Density,
 ) -> Bool {
-  declared.parts_at(screen) > 0
-    and if declared.is_covered_by(width, screen, density) {
-      every other in widths {
-        other >= width or not declared.is_covered_by(other, screen, density)
-      }
-    } else {
-      every other in widths { other <= width }
+  if declared.is_covered_by(width, screen, density) {
+    every other in widths {
+      other >= width or not declared.is_covered_by(other, screen, density)
     }
+  } else {
+    every other in widths { other <= width }
+  }
 }
 
 // Whether a file is sharp, as far as the source allows, and has no more to spare than is allowed

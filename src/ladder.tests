@@ -99,7 +99,8 @@ fn searched_needs(sizes: Sizes, source_width: Side) -> List<Int> {
     }
   }
 
-  needed.keys().filter(width => width > 0).sorted().reversed()
+  if needed.all(width => width == 0) { return [] }
+  needed.map(width => max(1, width)).sorted().reversed()
 }
 
 test "the ladder is as short as a search of every screen finds" (
