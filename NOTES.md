@@ -8,11 +8,11 @@
 1. On every screen that I support, the width that the markup declares is within a pixel of the width that my layout gives the image, whichever element a browser takes.
 2. Every region lies inside my source, and no file that I'm asked to produce is wider or taller than its region.
 3. Every condition in the markup, in a `sizes` or a `media`, gets its turn: an earlier one never hides a later one completely.
-4. On every screen that I support, at each density that I list, the file that a browser takes is sharp, as far as its region allows, and not much larger than it needs.
+4. On every screen that I support, even one that hides the image, at each density that I list, the file that a browser takes is sharp, as far as its region allows, and has no more to spare than I allow.
 5. The markup offers exactly the files that I'm asked to produce.
 6. Nothing in a name or a description can break the markup, or put a file outside my folder.
 7. On every screen that I support and that shows the image, whichever of my formats a browser reads, it takes a file of the crop that I asked for there.
-8. With no step, or a step of 1, I get the same markup and files as before there were steps.
+8. With no step, or a step of 1, I get the same markup and files as before there were steps, except for the file that a hidden screen is offered.
 9. The step never changes a `sizes` attribute, a range's screens or a region.
 
 ## Other rules

@@ -57,6 +57,8 @@ The first container is inside the screen, each of the others is inside the one b
 | `:fixed(48)` | 48 pixels wide. Where the image is hidden, use `:fixed(0)` in the last container, since content can overflow an outer one |
 | `columns(12, gap: 24, span: 8)` | 8 of 12 equal columns, and the gaps between them |
 
+A browser may fetch a file even where the image is hidden. So a screen whose declared width is 0 counts as needing one pixel, whatever the `loading`, and its range offers a file for that. An image that no screen shows is refused, and has no widths.
+
 For 40%, write `columns(100, span: 40)`. For the first track of `2fr 1fr` with a gap of 24, nest `columns(3, span: 2)` inside `:beside(24)`.
 
 A length is a `Px`: from 0 to 1,000,000 CSS pixels, with up to two decimals. `Px(n)` converts an Int. A grid's gaps have to add up to no more than that, and its span can't exceed its count. Breaking these limits is a caller's bug, and panics.
@@ -161,7 +163,7 @@ These hold for every layout, image and set of options, whenever a call returns. 
 - **Crops.** On each screen where the image is at least a pixel wide, the range has a file in every format, and all of its files show the crop that you asked for there. Every region lies inside the source. Checking a focus or a rectangle never panics.
 - **Widths.** On each screen, the declared width is within a pixel of the layout's exact width. `columns`, `Container`, `Crops` and `from` keep all that they're given.
 - **Conditions.** No condition in a `media` or a `sizes` is hidden: each is the first to match on some screen. Within a range, no element comes after one of the same format, or after one whose format every browser reads. The one `<img>` is last.
-- **The file that a browser takes.** It's sharp, or else as wide as its region, and at most `spare_percent` wider than the fewest whole pixels that would be sharp. That holds in every format, at each density that you list, on each screen where the declared width is above 0. It supposes that a browser takes the narrowest file that's at least the declared width times its density, or else the widest.
+- **The file that a browser takes.** It's sharp, or else as wide as its region, and at most `spare_percent` wider than the fewest whole pixels that would be sharp. That holds in every format, at each density that you list, on every screen. One whose declared width is 0 counts as needing one pixel. It supposes that a browser takes the narrowest file that's at least the declared width times its density, or else the widest.
 - **Files.** Each range has a file of its region in each format at each width of its ladder. `files` lists just those, once each. None is wider or taller than its region, or than its format allows. Each has its region's shape, to the nearest row, and has at least one row.
 - **The step.** Each file's width is a multiple of the step, with two exceptions: a file as wide as its region, and one that would grow by more than `spare_percent` if it were rounded up. A step can get an image refused, but otherwise it changes no `sizes`, `media`, screens or region.
 - **Paths.** No two in one picture are the same. None has a drive (one character and a colon, at its start), a backslash, a NUL, or a part that's empty, `.` or `..`. This is about the path's text. It says nothing of links inside your folder, or of names that Windows treats specially, such as `nul.x` or one with a later colon.

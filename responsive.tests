@@ -348,7 +348,8 @@ test "a crop for screens that hide the image is left out" {
   found = picture(Image { ..harbor, crops }, [Container(:fixed(0)).from(900, :fixed(200))])
   [_, img] = start_tags(found.markup) else panic("there's one element")
   expect img.name == "img" and img.get("sizes") == "(min-width: 900px) 200px, 0px"
-  expect shows(found, 0, 250, 3000, 1500) and dimensions(found.files) == [(200, 100), (400, 200)]
+  expect shows(found, 0, 250, 3000, 1500)
+  expect dimensions(found.files) == [(1, 1), (200, 100), (400, 200)]
 }
 
 test "a source that's too tall for its format can be cropped to fit" {

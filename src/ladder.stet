@@ -18,8 +18,9 @@ pub data Ladder {
   step: WidthStep = 1,                // what widths are multiples of, wherever they can be
 } where densities.size > 0
 
-// The file widths that a range of screens would ideally have, at one density.
-data Need { least: Size, most: Size }
+// The file widths that a range of screens would ideally have, at one density. A screen that hides
+// the image may still fetch a file, so it needs one pixel.
+data Need { least: Side, most: Side }
 
 // Returns the widths to offer, narrowest first. There are none if the image is never visible.
 //
@@ -35,8 +36,12 @@ pub fn Ladder.widths(self, sizes: Sizes, source_width: Side) -> List<Side> {
   // A file is less than a step above a need that the next is too wide for.
   claim every at in 1..result.size { @is_too_wide_for(result[at], result[at - 1] - @step + 1) }
 
-  claim every range in sizes.ranges {
-    every density in @densities { @serves_range(result, range, density, source_width) }
+  claim if sizes.is_visible() {
+    every range in sizes.ranges {
+      every density in @densities { @serves_range(result, range, density, source_width) }
+    }
+  } else {
+    result.size == 0
   }
 
   // There's a file if any screen shows the image.
@@ -58,6 +63,8 @@ pub fn Ladder.widths(self, sizes: Sizes, source_width: Side) -> List<Side> {
       }
     }
   }
+
+  if not sizes.is_visible() { return [] }
 
   needs = @needs(sizes, source_width)
   var widths = List<Side>(), limit: Size = source_width
@@ -129,12 +136,12 @@ fn Need.new(range: Range, density: Density, source_width: Side) -> Need {
   claim result.covers(range, density, source_width)
 
   Need {
-    least: range.width.device_pixels(range.screens.min, density, source_width),
-    most: range.width.device_pixels(range.screens.max, density, source_width),
+    least: max(1, range.width.device_pixels(range.screens.min, density, source_width)),
+    most: max(1, range.width.device_pixels(range.screens.max, density, source_width)),
   }
 }
 
-// Returns the greatest width up to `limit` that some screen needs, unless that's 0.
+// Returns the greatest width up to `limit` that some screen needs.
 fn widest_need(needs: [Need], limit: Size) -> Side? {
   require limit <= 0x7fff_ffff
   claim if result is some(width) { width <= limit }
@@ -196,9 +203,9 @@ spec fn is_needed(needs: [Need], width: Int) -> Bool {
   any need in needs { need.least <= width <= need.most }
 }
 
-// The file width that's just sharp on a screen, or the source's if that's less.
+// The file width that's just sharp on a screen, or the source's if that's less. It's at least 1.
 spec fn ideal_width(range: Range, screen: Px, density: Density, source_width: Int) -> Int {
-  min(range.width.device_pixels_at(screen, density), source_width)
+  max(1, min(range.width.device_pixels_at(screen, density), source_width))
 }
 
 spec fn Need.covers(self, range: Range, density: Density, source_width: Int) -> Bool {
@@ -225,7 +232,7 @@ spec fn Ladder.serves_range(
 ) -> Bool {
   every screen: Px {
     needed = ideal_width(range, screen, density, source_width)
-    if range.screens.has(screen) and needed > 0 { @serves(widths, needed) }
+    if range.screens.has(screen) { @serves(widths, needed) }
   }
 }
 

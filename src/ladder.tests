@@ -32,9 +32,15 @@ test "widths that no screen shows are skipped" {
   expect widths_for([Container(:fixed(40)).from(900, :fixed(600))], 4000) == [40, 80, 600, 1200]
 }
 
-test "screens that hide the image need no file" {
-  expect widths_for([Container(:fixed(0)).from(900, :fixed(300))], 4000) == [300, 600]
+test "screens that hide the image need one pixel, unless they all do" {
+  expect widths_for([Container(:fixed(0)).from(900, :fixed(300))], 4000) == [1, 300, 600]
   expect widths_for([Container(:fixed(0))], 4000).is_empty()
+}
+
+test "a hidden screen's need is rounded, or served by a wider file, as any other is" {
+  layout = [Container(:fixed(0)).from(900, :fixed(2))]
+  expect widths_for(layout, 4000, Ladder { densities: [1], spare_percent: 100 }) == [2]
+  expect widths_for(layout, 4000, Ladder { densities: [4], spare_percent: 100, step: 2 }) == [2, 8]
 }
 
 test "with nothing to spare, every width gets its own file" {
