@@ -449,6 +449,22 @@ test "only the range with hidden screens offers a file for them" {
     == "/harbor-500-0-2000x2000-300.jpg 300w, /harbor-500-0-2000x2000-600.jpg 600w"
 }
 
+test "hiding a section hides the columns in it" {
+  found = picture(harbor, [section, Container(columns(12, gap: 24, span: 8))])
+  expect found.sizes.text() == "(min-width: 1000px) calc(66.6667vw - 8px), 0px"
+  expect widths_of(found) == [1, 784, 981, 1227, 1535, 1919, 2399, 3000]
+}
+
+test "an avatar is hidden with its section, but overflows one that's only squeezed" {
+  avatar: Container = Container(:fixed(48))
+  hidden = picture(harbor, [section, avatar])
+  expect hidden.sizes.text() == "(min-width: 1000px) 48px, 0px" and widths_of(hidden) == [1, 48, 96]
+  expect picture(harbor, [Container(:fixed(0)), avatar]) fails :never_visible
+
+  squeezed = picture(harbor, [Container(each(Rule.padding(200), :max_width(0))), avatar])
+  expect squeezed.sizes.text() == "48px" and widths_of(squeezed) == [48, 96]
+}
+
 fn numbers_of(region: Region) -> (Int, Int, Int, Int) {
   (region.left, region.top, region.width, region.height)
 }
