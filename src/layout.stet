@@ -29,7 +29,7 @@ pub type Rule =
   | beside(Px)   // the room that something else takes, such as a sidebar with its gap
   | max_width(Px)
   | min_width(Px)
-  | fixed(Px)
+  | fixed(Px)  // at 0, this hides all that's inside it
   | columns(Columns)
 
 // One box around the image, whose rule may change at breakpoints.
@@ -60,8 +60,15 @@ pub spec data Exact { numerator: Int, denominator: Int }
 
 // The image's width on one screen, worked out from the outside in with no rounding.
 pub spec fn described_width(layout: [Container], screen: Px) -> Exact {
+  if is_hidden(layout, screen) { return Exact { numerator: 0, denominator: 1 } }
+
   innermost = layout.last() else return Exact { numerator: screen.units, denominator: 1 }
   content_width(innermost.rule_at(screen), described_width(layout[..layout.size - 1], screen))
+}
+
+// Whether some container is fixed at 0. Content overflows one that's only squeezed to 0.
+pub spec fn is_hidden(layout: [Container], screen: Px) -> Bool {
+  any container in layout { container.rule_at(screen) == :fixed(0) }
 }
 
 // Whether the image is at least a pixel wide on this screen.

@@ -27,6 +27,7 @@ pub fn laid_out_width(page: [Element], screen: Px) -> F64 {
       if screen >= min_screen { style = wider_style }
     }
 
+    if style == :fixed(0) { return 0.0 }
     width = match style {
       :fill => width
       :padding(side) => max(0.0, width - F64(side) - F64(side))

@@ -1,7 +1,7 @@
 // Derives a `sizes` attribute from a layout.
 
 import ./curve { Curve, Range }
-import ./layout { Container, Px, Screens, before_next_breakpoint, described_width }
+import ./layout { Container, Px, Screens, before_next_breakpoint, described_width, is_hidden }
 
 // An image's width on each range of screens, widest screens first. Its text is a `sizes` attribute.
 pub type Sizes { pub readonly ranges: List<Range> }
@@ -9,6 +9,9 @@ pub type Sizes { pub readonly ranges: List<Range> }
 pub fn Sizes.new(layout: [Container], screens: Screens = Screens {}) -> Sizes {
   // On every supported screen, the width that a browser reads is within a pixel of the layout's.
   claim result.follows(layout, screens)
+
+  // Where a container hides the image, it's exactly 0.
+  claim every range in result.ranges { is_zero_where_hidden(range, layout) }
 
   // No condition is hidden: each one is the first match on some supported screen.
   claim every at, range in result.ranges {
@@ -88,6 +91,14 @@ spec fn is_accurate(range: Range, layout: [Container]) -> Bool {
   every screen: Px {
     if range.screens.has(screen) {
       range.width.is_within_a_pixel(screen, described_width(layout, screen))
+    }
+  }
+}
+
+spec fn is_zero_where_hidden(range: Range, layout: [Container]) -> Bool {
+  every screen: Px {
+    if range.screens.has(screen) and is_hidden(layout, screen) {
+      range.width.vw == 0 and range.width.px == 0
     }
   }
 }

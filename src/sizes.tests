@@ -39,10 +39,21 @@ test "an image that's squeezed out has no width" {
   expect Sizes([Container(:beside(400))]).text() == "(min-width: 400px) calc(100vw - 400px), 0px"
 }
 
-test "only the last container can hide the image, as content may overflow the others" {
+test "any container can hide the image" {
   hidden_on_phones = Container(:fixed(0)).from(900, :fill)
   expect Sizes([Container(:fixed(48)), hidden_on_phones]).text() == "(min-width: 900px) 48px, 0px"
-  expect Sizes([hidden_on_phones, Container(:fixed(48))]).text() == "48px"
+  expect Sizes([hidden_on_phones, Container(:fixed(48))]).text() == "(min-width: 900px) 48px, 0px"
+}
+
+test "nothing around or inside a hidden container gives the image a width" (
+  outside: List<Container>,
+  inside: List<Container>,
+  rule: Rule,
+  screen: Px,
+) {
+  layout = outside + [Container(rule).from(screen, :fixed(0))] + inside
+  attribute = Sizes(layout, Screens { min: 0, max: 1_000_000 }).text()
+  expect read_sizes(attribute, each(F64(screen), 1_000_000.0)).1 == 0.0
 }
 
 test "rounding doesn't build up, however deep the nesting" {
