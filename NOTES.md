@@ -12,7 +12,7 @@
 5. The markup offers exactly the files that I'm asked to produce.
 6. Nothing in a name or a description can break the markup, or put a file outside my folder.
 7. On every screen that I support and that shows the image, whichever of my formats a browser reads, it takes a file of the crop that I asked for there.
-8. With no step, or a step of 1, I get the same markup and files as before there were steps, except for the file that a hidden screen is offered.
+8. With no step, or a step of 1, I get the same markup and files as before there were steps, except that any container can hide the image, and that a hidden screen is offered a file.
 9. The step never changes a `sizes` attribute, a range's screens or a region.
 
 ## Other rules

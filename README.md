@@ -54,8 +54,10 @@ The first container is inside the screen, each of the others is inside the one b
 | `:padding(16)` | 16 pixels narrower on each side |
 | `:beside(300)` | what's left beside 300 pixels, such as a sidebar and its gap |
 | `:max_width(1200)`, `:min_width(200)` | no wider, or no narrower, than that |
-| `:fixed(48)` | 48 pixels wide. Where the image is hidden, use `:fixed(0)` in the last container, since content can overflow an outer one |
+| `:fixed(48)` | 48 pixels wide. `:fixed(0)`, in any container, hides the image |
 | `columns(12, gap: 24, span: 8)` | 8 of 12 equal columns, and the gaps between them |
+
+Wherever a container is fixed at 0, the image's width is 0, whatever lies inside that container. One that's only squeezed to 0, as by padding or a maximum width, lets its content overflow.
 
 A browser may fetch a file even where the image is hidden. So a screen whose declared width is 0 counts as needing one pixel, whatever the `loading`, and its range offers a file for that. An image that no screen shows is refused, and has no widths.
 
@@ -161,7 +163,7 @@ A file's side can be up to 32,768 pixels in AVIF, 16,383 in WebP, 65,500 in JPEG
 These hold for every layout, image and set of options, whenever a call returns. A *screen* is any supported screen width, to a hundredth of a pixel. A *range* is one of `picture.ranges`, and its *ladder* is the list of its files' widths.
 - **Ranges.** Each screen is in exactly one range, and that's the range that a browser picks by `media`. Neighboring ranges have different regions. With no crops there's one range, of the whole source.
 - **Crops.** On each screen where the image is at least a pixel wide, the range has a file in every format, and all of its files show the crop that you asked for there. Every region lies inside the source. Checking a focus or a rectangle never panics.
-- **Widths.** On each screen, the declared width is within a pixel of the layout's exact width. `columns`, `Container`, `Crops` and `from` keep all that they're given.
+- **Widths.** On each screen, the declared width is within a pixel of the layout's exact width, and is exactly 0 wherever a container is fixed at 0. `columns`, `Container`, `Crops` and `from` keep all that they're given.
 - **Conditions.** No condition in a `media` or a `sizes` is hidden: each is the first to match on some screen. Within a range, no element comes after one of the same format, or after one whose format every browser reads. The one `<img>` is last.
 - **The file that a browser takes.** It's sharp, or else as wide as its region, and at most `spare_percent` wider than the fewest whole pixels that would be sharp. That holds in every format, at each density that you list, on every screen. One whose declared width is 0 counts as needing one pixel. It supposes that a browser takes the narrowest file that's at least the declared width times its density, or else the widest.
 - **Files.** Each range has a file of its region in each format at each width of its ladder. `files` lists just those, once each. None is wider or taller than its region, or than its format allows. Each has its region's shape, to the nearest row, and has at least one row.

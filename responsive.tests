@@ -1,7 +1,9 @@
 import html
 import url
 import ./src/browser { device_pixels, read_sizes, read_srcset, taken_element, taken_width }
-import ./src/model { Element, Extent, Photo, asked_region, image_of, laid_out_width, layout_of }
+import ./src/model {
+  Element, Extent, Photo, asked_region, hides, image_of, laid_out_width, layout_of,
+}
 
 const ann = Image { name: "team/ann", width: 900, height: 600, alt: "Ann", formats: [:jpeg, :avif] }
 
@@ -221,7 +223,12 @@ test "extreme numbers still give a picture, if its files fit their format" (
   options = Options { screens, ladder: Ladder { densities: [1, density], step: each(1, step) } }
   image = Image { ..ann, width, height, formats: [:png] }
   shown = layout + [Container(:min_width(1))]
-  widest = options.ladder.widths(Sizes(shown, screens), width).last() else panic("it's visible")
+  widest = options.ladder.widths(Sizes(shown, screens), width).last() else {
+    expect hides(layout, screens.min) and hides(layout, screens.max)
+    expect picture(image, shown, options) fails :never_visible
+    return
+  }
+
   tallest = height.mul_div(widest, width, :half_up) else panic("it's no taller than the source")
   if max(widest, tallest) > 1_000_000 {
     expect picture(image, shown, options) fails :too_large_for(:png)

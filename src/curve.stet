@@ -4,7 +4,9 @@
 // line that's held between a floor and a ceiling.
 
 import big { Integer }
-import ./layout { Container, Exact, Pixels, Px, Rule, Screens, content_width, described_width }
+import ./layout {
+  Container, Exact, Pixels, Px, Rule, Screens, content_width, described_width, is_hidden,
+}
 import ./length { Length, Vw, whole_screen }
 
 // The width is clamp(slope * screen + offset, low, high) / denominator, in hundredths of a pixel.
@@ -37,29 +39,41 @@ pub fn Curve.new(layout: [Container], screens: Screens) -> Curve {
     if screens.has(screen) { result.at(screen) == described_width(layout, screen) }
   }
 
-  var curve = Curve {
-    slope: Integer.from_int(1),
-    offset: Integer.from_int(0),
-    low: Integer.from_int(screens.min.units),
-    high: Integer.from_int(screens.max.units),
-    denominator: Integer.from_int(1),
+  claim every screen: Px {
+    if screens.has(screen) and is_hidden(layout, screen) { result.high.value() == 0 }
   }
 
+  var curve = Curve.screen_between(screens.min, screens.max)
   for depth, container in layout {
     // The curve is the width inside the containers so far.
     invariant every screen: Px {
       if screens.has(screen) { curve.at(screen) == described_width(layout[..depth], screen) }
     }
 
+    invariant every outer in layout[..depth] { outer.rule_at(screens.min) != :fixed(0) }
+
     // With no breakpoint among these screens, the first one's rule holds for them all.
     prove every screen: Px {
       if screens.has(screen) { container.rule_at(screen) == container.rule_at(screens.min) }
     }
 
-    curve.apply(container.rule_at(screens.min))
+    rule = container.rule_at(screens.min)
+    if rule == :fixed(0) { return Curve.screen_between(0, 0) }
+    curve.apply(rule)
   }
 
   curve
+}
+
+// Returns the screen's own width, held between a floor and a ceiling.
+fn Curve.screen_between(low: Px, high: Px) -> Curve {
+  Curve {
+    slope: Integer.from_int(1),
+    offset: Integer.from_int(0),
+    low: Integer.from_int(low.units),
+    high: Integer.from_int(high.units),
+    denominator: Integer.from_int(1),
+  }
 }
 
 fn Curve.apply(edit self, rule: Rule) {
@@ -143,6 +157,8 @@ pub fn Curve.first_range(self, screens: Screens) -> Range {
     if result.screens.has(screen) { result.width.is_within_a_pixel(screen, @at(screen)) }
   }
 
+  claim if @high.value() == 0 { result.width == Length {} }
+
   start = @line_at(screens.min)
   if @low.compare(@high) == 0 or start.compare(@high) >= 0 {
     Range { screens, width: @flat_length(@high) }
@@ -170,6 +186,7 @@ fn Curve.until_line_reaches(self, level: Integer, screens: Screens) -> Screens {
 fn Curve.flat_length(self, level: Integer) -> Length {
   proved require @is_valid()
   claim every screen: Px { result.is_within_a_pixel(screen, @fraction(level.value())) }
+  claim if level.value() == 0 { result == Length {} }
 
   Length { px: Pixels.units(quotient(level, @denominator, :half_up)) }
 }

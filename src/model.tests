@@ -45,6 +45,11 @@ pub fn laid_out_width(page: [Element], screen: Px) -> F64 {
   width
 }
 
+// Whether one of the containers is fixed at 0, for tests that draw a layout and not a page.
+pub fn hides(layout: [Container], screen: Px) -> Bool {
+  layout.any(container => container.rule_at(screen) == :fixed(0))
+}
+
 // Describes the same page to the package, by the calls that a user would make.
 pub fn layout_of(page: [Element]) -> List<Container> {
   page.map(element => {

@@ -25,6 +25,7 @@ pub fn Sizes.new(layout: [Container], screens: Screens = Screens {}) -> Sizes {
     invariant is_unbroken(ranges)
     invariant every range in ranges {
       is_accurate(range, layout)
+        and is_zero_where_hidden(range, layout)
         and screens.has(range.screens.min)
         and screens.has(range.screens.max)
     }
@@ -43,7 +44,7 @@ pub fn Sizes.new(layout: [Container], screens: Screens = Screens {}) -> Sizes {
 // Returns the narrow end of `screens`, up to the first breakpoint or bend.
 fn first_range(layout: [Container], screens: Screens) -> Range {
   claim result.screens.min == screens.min and result.screens.max <= screens.max
-  claim is_accurate(result, layout)
+  claim is_accurate(result, layout) and is_zero_where_hidden(result, layout)
 
   steady = before_next_breakpoint(layout, screens)
   Curve(layout, steady).first_range(steady)
