@@ -472,6 +472,22 @@ test "an avatar is hidden with its section, but overflows one that's only squeez
   expect squeezed.sizes.text() == "48px" and widths_of(squeezed) == [48, 96]
 }
 
+fn paths_of(image: Image) -> List<Text> {
+  picture(image, [Container(:fixed(250))]).files.map(file => file.path)
+}
+
+test "a name that looks like a crop doesn't take that crop's files" {
+  crops = Crops(:rectangle(Rectangle { left: 0, top: 0, width: 500, height: 400 }))
+  expect paths_of(Image { ..harbor, crops })[0] == "harbor-0-0-500x400-250.jpg"
+
+  file = picture(Image { ..harbor, name: "harbor-0-0-500x400" }, [Container(:fixed(250))]).files[0]
+  expect file.path == "harbor-0-0-500x400-0-0-3000x2000-250.jpg"
+  expect file.width == 250 and file.height == 167
+  expect paths_of(Image { ..harbor, name: "shot-2024-01-15-1920x1080" })[0]
+    == "shot-2024-01-15-1920x1080-0-0-3000x2000-250.jpg"
+  expect paths_of(Image { ..harbor, name: "harbor-500x400" })[0] == "harbor-500x400-250.jpg"
+}
+
 fn numbers_of(region: Region) -> (Int, Int, Int, Int) {
   (region.left, region.top, region.width, region.height)
 }
