@@ -344,6 +344,25 @@ proof fn a_path_names_one_file(image: Image, a: File, b: File) {
   }
 }
 
+// No file is written over one of an image that has another name.
+pub proof fn different_names_share_no_path(
+  a: Image,
+  a_layout: [Container],
+  a_options: Options,
+  b: Image,
+  b_layout: [Container],
+  b_options: Options,
+) {
+  require a.name != b.name
+
+  claim if picture(a, a_layout, a_options) returns a_found
+      and picture(b, b_layout, b_options) returns b_found {
+    every a_file in a_found.files {
+      every b_file in b_found.files { a_file.path != b_file.path }
+    }
+  }
+}
+
 // A number in a path ends at the first byte that isn't a digit.
 proof fn a_number_ends(a: Int, a_mark: u8, a_rest: [u8], b: Int, b_mark: u8, b_rest: [u8]) {
   require a >= 0, b >= 0, a_mark is not '0'..='9', b_mark is not '0'..='9'

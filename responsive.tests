@@ -488,6 +488,16 @@ test "a name that looks like a crop doesn't take that crop's files" {
   expect paths_of(Image { ..harbor, name: "harbor-500x400" })[0] == "harbor-500x400-250.jpg"
 }
 
+// A path starts with its image's name, so these are all the names that could ask for it.
+test "no image that's named after the start of another's path asks for that path" (photo: Photo) {
+  image = Image { ..image_of(photo, [:jpeg]), name: each("p", "p-1-2-3x4") }
+  file = picture(image, [Container(:fixed(250))]).files[0]
+  for size in 1..=file.path.size {
+    rival = Image { ..image, name: file.path[..size], crops: Crops(:whole) }
+    expect rival.name == image.name or rival.files([file.width])[0].path != file.path
+  }
+}
+
 fn numbers_of(region: Region) -> (Int, Int, Int, Int) {
   (region.left, region.top, region.width, region.height)
 }
