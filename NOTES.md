@@ -12,8 +12,9 @@
 5. The markup offers exactly the files that I'm asked to produce.
 6. Nothing in a name or a description can break the markup, or put a file outside my folder.
 7. On every screen that I support and that shows the image, whichever of my formats a browser reads, it takes a file of the crop that I asked for there.
-8. With no step, or a step of 1, I get the same markup and files as before there were steps, except that any container can hide the image, and that a hidden screen is offered a file.
+8. With no step, or a step of 1, I get the same markup and files as before there were steps, except that any container can hide the image, a hidden screen is offered a file, and a name that ends like a region has its region in its paths.
 9. The step never changes a `sizes` attribute, a range's screens or a region.
+10. Two images with different names never ask for the same path.
 
 ## Other rules
 - A container's breakpoints, and a crop's, can be added in any order. The widest that a screen reaches applies, and of two at the same width, the later.
@@ -32,7 +33,7 @@
 - A range shows the image if its own `sizes` is above 0 on one of its screens. A width under a pixel may be declared as 0.
 - Each range has its own sizes and file widths, as if its screens were the supported ones and its region were the source.
 - The wider ranges come first, widest first. Each has a `<source>` for every format, with a `media`, and the `width` and `height` of its widest file.
-- A file's path is `NAME-WIDTH.EXTENSION` if its region is the whole source, and otherwise `NAME-LEFT-TOP-WxH-WIDTH.EXTENSION`. Its height is rounded to the nearest row, and is at least 1.
+- A file's path is `NAME-WIDTH.EXTENSION` if its region is the whole source and its name doesn't end in `-N-N-NxN`, and otherwise `NAME-LEFT-TOP-WxH-WIDTH.EXTENSION`. Its height is rounded to the nearest row, and is at least 1.
 - Files are listed once each, in the order that the markup first offers them.
 - A name is refused if it has a drive, a backslash, a NUL, or a part that's empty, `.` or `..`. As on Windows, any one character and a colon at its start are a drive, so "9:30" is refused.
 - A name is a path, and is percent-encoded in the markup. `base_url` is already an address, so only its spaces, control characters and non-ASCII characters are encoded. It may name any host.

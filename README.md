@@ -103,6 +103,8 @@ harbor-400-0-1600x2000-1536.jpg: cut 1600 x 2000 at (400, 0)
 
 To produce a file, cut its `region` out of the source, and scale that to its `width` and `height`.
 
+A path gives the region unless that's the whole source. But if a name ends in `-N-N-NxN`, where each N is one or more digits from 0 to 9, its paths always do, so that they can't be those of another image's crop. An uncropped `shot-2024-01-15-1920x1080` has files such as `shot-2024-01-15-1920x1080-0-0-3000x2000-250.jpg`.
+
 | Crop | Its region is |
 |-|-|
 | `:whole` | the whole source, which is the default |
@@ -155,7 +157,7 @@ A file's side can be up to 32,768 pixels in AVIF, 16,383 in WebP, 65,500 in JPEG
 
 ## Limits
 - **Screens.** Only those in `screens` are supported, which by default is 320 to 3840 CSS pixels. Any other gets the nearest range's crop and formula, and may get a file of the wrong size.
-- **Names.** One that Windows can't store, such as `10:30`, `a?b` or `nul.x`, is accepted. Paths are only distinct within a picture, so don't give another image a name such as `harbor-0-0-500x400`.
+- **Names.** One that Windows can't store, such as `10:30`, `a?b` or `nul.x`, is accepted. Names that differ only in case still clash on a disk that ignores case. There, so does `harbor-0-0-500X400` with that crop of `harbor`.
 - **The base address.** It's used as given, even if it has a `?` or a `#`, and the path goes at its end, after a `/` if it lacks one. So `/resize?src=` gives `/resize?src=/harbor-295.jpg`, but with `/img?v=2` no address leads to its file.
 - **Area.** Only a file's sides are limited. By default libavif reads no more than 16,384 × 16,384 pixels in all.
 
@@ -168,7 +170,7 @@ These hold for every layout, image and set of options, whenever a call returns. 
 - **The file that a browser takes.** It's sharp, or else as wide as its region, and at most `spare_percent` wider than the fewest whole pixels that would be sharp. That holds in every format, at each density that you list, on every screen. One whose declared width is 0 counts as needing one pixel. It supposes that a browser takes the narrowest file that's at least the declared width times its density, or else the widest.
 - **Files.** Each range has a file of its region in each format at each width of its ladder. `files` lists just those, once each. None is wider or taller than its region, or than its format allows. Each has its region's shape, to the nearest row, and has at least one row.
 - **The step.** Each file's width is a multiple of the step, with two exceptions: a file as wide as its region, and one that would grow by more than `spare_percent` if it were rounded up. A step can get an image refused, but otherwise it changes no `sizes`, `media`, screens or region.
-- **Paths.** No two in one picture are the same. None has a drive (one character and a colon, at its start), a backslash, a NUL, or a part that's empty, `.` or `..`. This is about the path's text. It says nothing of links inside your folder, or of names that Windows treats specially, such as `nul.x` or one with a later colon.
+- **Paths.** No two in one picture are the same, and two images with different names never ask for the same one. None has a drive (one character and a colon, at its start), a backslash, a NUL, or a part that's empty, `.` or `..`. This is about the path's text. It says nothing of links inside your folder, or of names that Windows treats specially, such as `nul.x` or one with a later colon.
 - **Markup.** It offers exactly the files in `files`, each with its width, and with its path added to `base_url`. Every element has its range's `sizes`. In all but the narrowest range, each also has the range's `media` and its widest file's width and height. The `<img>` has your `alt`, `class` and `loading`.
 - **Escaping.** No text of yours can add a tag or an attribute, or leave one open, as std's model of a browser reads the markup. No address has whitespace, or a comma at either end, to upset a `srcset`. The part that comes from a file's path decodes back to that path.
 - **Refusals.** An image is refused if its focus, a rectangle, its name, its formats or a file's size breaks the rules under Options. If it's at least a pixel wide on some screen, it's refused for no other reason.
@@ -179,6 +181,7 @@ The claims are on `picture` and the functions that it calls, and in proved.stet.
 - **Writing `sizes` and `media` as CSS.** The proofs about ranges, crops, widths, conditions and the file that a browser takes are about the numbers in `Sizes` and `Screens`. The tests read the text back as a browser would, and compare it with those numbers and with a separate model of layout and crops.
 - Which range hidden screens join, and the crop on a screen where the image is under a pixel wide.
 - That a rectangle is checked even when another crop replaces it on every screen.
+- That a name that doesn't end in `-N-N-NxN` has no region in the paths of its whole source.
 - The order of `files` when there's more than one range.
 - **The table of formats:** each one's extension, media type and longest side, and which ones every browser reads. test/real_codecs.py tries each longest side on a real codec, where libgd is installed.
 - That an address resolves, from a page, to its file under `base_url`.

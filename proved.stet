@@ -2,10 +2,11 @@
 // its markup, files and ranges are made from what `offers_of` returns.
 
 import ./responsive {
-  Container, Crops, Density, File, Format, Image, Options, Px, Side, WidthStep, columns, picture,
+  Container, Crops, Density, File, Format, Image, Options, Px, Region, Side, WidthStep, columns,
+  picture,
 }
 import ./src/element { a_picture_reads_back, reads_as_picture }
-import ./src/image { is_in_order, is_inside_folder }
+import ./src/image { before_number, ends_like_a_region, is_in_order, is_inside_folder, label_of }
 import ./src/ladder { Ladder, is_taken }
 import ./src/layout { Exact, content_width, is_shown }
 import ./src/ranges { Offer, offers_of }
@@ -314,7 +315,7 @@ proof fn a_path_names_one_file(image: Image, a: File, b: File) {
     a_rest = signed_decimal(a.region.top) + ['-'] + a_area
     b_rest = signed_decimal(b.region.top) + ['-'] + b_area
 
-    // The first number ends in a dot for the whole source, and in a dash for any other region.
+    // The first number ends in a dash if the path gives a region, and otherwise in a dot.
     a_number_ends(a.region.left, '-', a_rest, b.width, '.', b.format.extension)
     a_number_ends(a.width, '.', a.format.extension, b.region.left, '-', b_rest)
 
@@ -328,7 +329,7 @@ proof fn a_path_names_one_file(image: Image, a: File, b: File) {
     a_number_ends(a.width, '.', a.format.extension, b.width, '.', b.format.extension)
     prove image.path_ending(a)
       == ['-']
-        + if a.region == image.whole_source() {
+        + if image.region_label(a.region).size == 0 {
           a_end
         } else {
           signed_decimal(a.region.left) + ['-'] + a_rest
@@ -336,7 +337,7 @@ proof fn a_path_names_one_file(image: Image, a: File, b: File) {
 
     prove image.path_ending(b)
       == ['-']
-        + if b.region == image.whole_source() {
+        + if image.region_label(b.region).size == 0 {
           b_end
         } else {
           signed_decimal(b.region.left) + ['-'] + b_rest
@@ -361,6 +362,73 @@ pub proof fn different_names_share_no_path(
       every b_file in b_found.files { a_file.path != b_file.path }
     }
   }
+
+  if picture(a, a_layout, a_options) returns a_found
+      and picture(b, b_layout, b_options) returns b_found {
+    prove every file in a_found.files { a.is_resized_to(file) }
+    prove every file in b_found.files { b.is_resized_to(file) }
+    prove every a_file in a_found.files {
+      every b_file in b_found.files { a_file.path != b_file.path }
+    } by {
+      a_path_has_one_name(a, a_file, b, b_file)
+    }
+  }
+}
+
+// A path is read from its end: first the width and extension, and then the region, if it has one.
+proof fn a_path_has_one_name(a: Image, a_file: File, b: Image, b_file: File) {
+  require a.is_resized_to(a_file), b.is_resized_to(b_file)
+  claim if a_file.path == b_file.path { a.name == b.name }
+
+  a_stem = a.name + a.region_label(a_file.region)
+  b_stem = b.name + b.region_label(b_file.region)
+  a_end = signed_decimal(a_file.width) + "." + a_file.format.extension
+  b_end = signed_decimal(b_file.width) + "." + b_file.format.extension
+  prove a_file.path == a_stem + "-" + a_end and b_file.path == b_stem + "-" + b_end
+  the_last_dash_divides(a_stem, a_end, b_stem, b_end)
+  a_label_has_one_start(a.name, a_file.region, b.name, b_file.region)
+  a_label_ends_like_a_region(a.name, b.name, b_file.region)
+  a_label_ends_like_a_region(b.name, a.name, a_file.region)
+}
+
+proof fn a_label_has_one_start(a_name: [u8], a: Region, b_name: [u8], b: Region) {
+  claim if a_name + label_of(a) == b_name + label_of(b) { a_name == b_name }
+
+  a_left = a_name + "-" + signed_decimal(a.left)
+  b_left = b_name + "-" + signed_decimal(b.left)
+  a_top = a_left + "-" + signed_decimal(a.top)
+  b_top = b_left + "-" + signed_decimal(b.top)
+  a_size = signed_decimal(a.width) + "x" + signed_decimal(a.height)
+  b_size = signed_decimal(b.width) + "x" + signed_decimal(b.height)
+  the_last_dash_divides(a_top, a_size, b_top, b_size)
+  the_last_dash_divides(a_left, signed_decimal(a.top), b_left, signed_decimal(b.top))
+  the_last_dash_divides(a_name, signed_decimal(a.left), b_name, signed_decimal(b.left))
+}
+
+proof fn the_last_dash_divides(a_start: [u8], a_end: [u8], b_start: [u8], b_end: [u8]) {
+  require not a_end.has('-'), not b_end.has('-')
+  claim if a_start + "-" + a_end == b_start + "-" + b_end { a_start == b_start }
+}
+
+proof fn a_label_ends_like_a_region(name: [u8], start: [u8], region: Region) {
+  require name.size <= 1 << 48
+  claim if name == start + label_of(region) { ends_like_a_region(name) }
+
+  left = start + "-" + signed_decimal(region.left)
+  top = left + "-" + signed_decimal(region.top)
+  width = top + "-" + signed_decimal(region.width)
+  if name == start + label_of(region) {
+    a_number_comes_off(name, width, 'x', region.height)
+    a_number_comes_off(width, top, '-', region.width)
+    a_number_comes_off(top, left, '-', region.top)
+    a_number_comes_off(left, start, '-', region.left)
+  }
+}
+
+proof fn a_number_comes_off(text: [u8], start: [u8], mark: u8, number: Int) {
+  require text == start + [mark] + signed_decimal(number), text.size <= 1 << 48
+  require number >= 0, mark is not '0'..='9'
+  claim before_number(text, mark) == some(start)
 }
 
 // A number in a path ends at the first byte that isn't a digit.
