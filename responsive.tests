@@ -424,11 +424,31 @@ test "rounding stops at a region's width, though the source is wider" {
   expect dimensions(found.files) == [(300, 211), (570, 400)]
 }
 
-test "a file that's rounded past its format's limit is refused" {
+test "a need that would be rounded past its format's limit stays as it is" {
   mural = Image { ..harbor, width: 20_000, formats: [:webp] }
   layout = [Container(:fixed(8175))]
   expect widths_of(picture(mural, layout)) == [8175, 16_350]
-  expect picture(mural, layout, with_step(100)) fails :too_large_for(:webp)
+  expect widths_of(picture(mural, layout, with_step(100))) == [8200, 16_350]
+}
+
+test "an infographic is rounded only as far as all of its formats allow" {
+  infographic = Image { ..harbor, width: 1000, height: 20_000, formats: [:webp, :jpeg] }
+  layout = [Container(:fixed(405))]
+  expect dimensions(picture(infographic, layout, with_step(50)).files)
+    == [(450, 9000), (810, 16_200)].repeat(2)
+  expect widths_of(picture(Image { ..infographic, formats: [:jpeg] }, layout, with_step(50)))
+    == [450, 850]
+  expect Ladder { step: 50 }.widths(Sizes(layout), 1000) == [450, 850]
+
+  options = with_step(each(1, 50))
+  expect picture(infographic, [Container(:fixed(410))], options) fails :too_large_for(:webp)
+}
+
+test "a panorama that just fits WebP isn't rounded in any format" {
+  panorama = Image { ..harbor, width: 20_000, height: 100, formats: [:webp, :jpeg] }
+  options = Options { ladder: Ladder { densities: [1], step: 100 } }
+  expect dimensions(picture(panorama, [Container(:fixed(16_350))], options).files)
+    == [(16_350, 82)].repeat(2)
 }
 
 const section: Container = Container(:fixed(0)).from(1000, :fill)
