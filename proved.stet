@@ -173,6 +173,17 @@ pub proof fn a_step_changes_only_files(
   }
 }
 
+// An image that gets a picture with one step gets one with any other.
+pub proof fn a_step_never_decides_a_refusal(
+  image: Image,
+  layout: [Container],
+  options: Options,
+  step: WidthStep,
+) {
+  spec stepped = Options { ..options, ladder: Ladder { ..options.ladder, step } }
+  claim (picture(image, layout, options) succeeds) == (picture(image, layout, stepped) succeeds)
+}
+
 // No name, description, class or address can add a tag or an attribute, or leave one open.
 pub proof fn no_text_breaks_the_markup(image: Image, layout: [Container], options: Options) {
   claim if picture(image, layout, options) returns found {

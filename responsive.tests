@@ -660,6 +660,42 @@ test "the step changes no sizes, media or region" (
     == start_tags(plain.markup).map(tag => (tag.name, tag.get("media"), tag.get("sizes")))
 }
 
+type Nudge = Int where -200 <= it <= 200
+type Tallness = Int where 1 <= it <= 3000
+
+// The image is shown about as wide as one of its formats allows, where rounding could tip it over.
+test "near a format's limit, the step changes no refusal, and rounds wherever the file would fit" (
+  limiting: Format,
+  other: Format,
+  percent_tall: Tallness,
+  nudges: [Nudge; 2],
+  any_step: WidthStep,
+) {
+  step = each(any_step, 50)
+  edge = limiting.max_side * 100 / max(100, percent_tall)
+  (need, width) = (min(edge + nudges[0], 1_000_000), edge + 200 + nudges[1])
+  height = width * percent_tall / 100
+  formats: List<Format> = if limiting.is_universal and other.is_universal {
+    [limiting]
+  } else {
+    [other, limiting]
+  }
+
+  crops = Crops(:rectangle(Rectangle { left: 7, top: 0, width, height }))
+  image = Image { ..harbor, width: width + 7, height: 2 * height, formats, crops }
+  layout = [Container(:fixed(Px(need)))]
+  ladder = Ladder { densities: [1], step }
+  plain = picture(image, layout, Options { ladder: Ladder { ..ladder, step: 1 } }) catch problem {
+    expect picture(image, layout, Options { ladder }) fails same and same == problem
+    return
+  }
+
+  // This asks for files of a source that's the size of the region.
+  rounded = ladder.widths(Sizes(layout), width)
+  expected = Image { ..harbor, width, height, formats }.files(rounded) catch _ { plain.files }
+  expect dimensions(picture(image, layout, Options { ladder }).files) == dimensions(expected)
+}
+
 test "no focus or rectangle panics, or gives a region outside the source" (
   crops: Crops,
   focus: Point?,
