@@ -1,8 +1,7 @@
 # Notes
 
 ## Open questions
-- **What does a need get if its multiple of the step is wider than its region, or has more to spare than is allowed?** Rules 2 and 4 outrank the step, so that file isn't a multiple. The rounding stops at the region's width, which other layouts can share. If the result is too wide for the need, the need stays as it is. So with a step of 100, a 48px avatar has files of 48 and 100.
-- **Should a file that only its rounding makes too large for its format be left unrounded?** The image is refused, as for any file that's too large, since a ladder's widths are the same for every format, and for a caller who asks for just the widths. So with a step of 100, a need of 16,350 gives 16,400, which WebP can't hold.
+None.
 
 ## Rules that must always hold
 1. On every screen that I support, the width that the markup declares is within a pixel of the width that my layout gives the image, whichever element a browser takes.
@@ -15,6 +14,7 @@
 8. With no step, or a step of 1, I get the same markup and files as before there were steps, except that any container can hide the image, a hidden screen is offered a file, and a name that ends like a region has its region in its paths.
 9. The step never changes a `sizes` attribute, a range's screens or a region.
 10. Two images with different names never ask for the same path.
+11. The step never decides whether an image is refused.
 
 ## Other rules
 - A container's breakpoints, and a crop's, can be added in any order. The widest that a screen reaches applies, and of two at the same width, the later.
@@ -24,7 +24,7 @@
 - A density that isn't listed takes whichever file suits it best. By default a 48px image has files of 48 and 96, so it's blurred at a density of 3.
 - Neighboring ranges with the same width share one condition.
 - A browser is taken to choose the narrowest file that's at least the declared width times its density, or else the widest. So a need is rounded up to a whole pixel: `333.33px` gets files of 334 and 667.
-- Widths are chosen from the widest down. The widest need is rounded up to a multiple of the step, as far as rules 2 and 4 allow. Next comes the widest need that the rounded file is too wide for, and so on.
+- Widths are chosen from the widest down. The widest need is rounded up to a multiple of the step, as far as rules 2 and 4 and the image's formats allow. Next comes the widest need that the rounded file is too wide for, and so on.
 - A step outside 1 to 10,000 is a caller's bug, and panics.
 - Formats are offered as AVIF, then WebP, then JPEG, PNG or GIF, whatever order they're given in. The narrowest range's last goes in the `<img>`, whose `src`, `width` and `height` are its widest file's.
 - A ratio's region is the largest of its shape: one side is the source's, and the other is rounded to the nearest pixel, halves up, and is at least 1. It's centered on the focus, with its left and top rounded down, and then moved just enough to lie inside the source.

@@ -129,11 +129,12 @@ options = Options { ladder: Ladder { step: 50 } }
 
 Together those need 12 files in place of 15. The cost is that one layout alone may get a few more files, as the cards get nine in place of seven. The less there is to spare, the more it may get.
 
-The widest need is rounded up first, then the widest need that the rounded file is too wide for, and so on. Each range of a cropped image does that for its own files, and so does `Ladder.widths`. A file's height and path follow from its rounded width. The step never changes a `sizes`, a range's screens or a region.
+The widest need is rounded up first, then the widest need that the rounded file is too wide for, and so on. Each range of a cropped image does that for its own files, and so does `Ladder.widths`. A file's height and path follow from its rounded width. The step never changes a `sizes`, a range's screens or a region, and never decides whether an image is refused.
 
-Two kinds of file aren't a multiple:
+Three kinds of file aren't a multiple:
 - Rounding stops at the region's width. With a step of 50, a source of 1130 pixels gives a need of 1110 a file of 1130.
 - A need stays as it is if rounding would leave more than `spare_percent` to spare. With a step of 100, a 48px avatar has files of 48 and 100.
+- A need stays as it is, in every format, if its rounded file would be too large for any of the image's formats. With a step of 50, a 1000 × 20,000 infographic that's fixed at 405 has files of 450 and 810 if it's offered in WebP. `Ladder.widths` involves no format, so it gives 450 and 850.
 
 A step is from 1 to 10,000, and others panic, so check one from outside with `WidthStep.of(n)`.
 
@@ -153,7 +154,7 @@ A step is from 1 to 10,000, and others panic, so check one from outside with `Wi
 - a file would be too large for its format
 - no supported screen shows the image
 
-A file's side can be up to 32,768 pixels in AVIF, 16,383 in WebP, 65,500 in JPEG, 1,000,000 in PNG and 65,535 in GIF, which is what their usual libraries will write and read back. That applies to a file as it's cropped and rounded, so a step can take one over the limit.
+A file's side can be up to 32,768 pixels in AVIF, 16,383 in WebP, 65,500 in JPEG, 1,000,000 in PNG and 65,535 in GIF, which is what their usual libraries will write and read back. That applies to a file as it's cropped.
 
 ## Limits
 - **Screens.** Only those in `screens` are supported, which by default is 320 to 3840 CSS pixels. Any other gets the nearest range's crop and formula, and may get a file of the wrong size.
@@ -169,11 +170,11 @@ These hold for every layout, image and set of options, whenever a call returns. 
 - **Conditions.** No condition in a `media` or a `sizes` is hidden: each is the first to match on some screen. Within a range, no element comes after one of the same format, or after one whose format every browser reads. The one `<img>` is last.
 - **The file that a browser takes.** It's sharp, or else as wide as its region, and at most `spare_percent` wider than the fewest whole pixels that would be sharp. That holds in every format, at each density that you list, on every screen. One whose declared width is 0 counts as needing one pixel. It supposes that a browser takes the narrowest file that's at least the declared width times its density, or else the widest.
 - **Files.** Each range has a file of its region in each format at each width of its ladder. `files` lists just those, once each. None is wider or taller than its region, or than its format allows. Each has its region's shape, to the nearest row, and has at least one row.
-- **The step.** Each file's width is a multiple of the step, with two exceptions: a file as wide as its region, and one that would grow by more than `spare_percent` if it were rounded up. A step can get an image refused, but otherwise it changes no `sizes`, `media`, screens or region.
+- **The step.** Each file's width is a multiple of the step, with three exceptions: a file as wide as its region, one that would grow by more than `spare_percent` if it were rounded up, and one that would then be too large for one of the image's formats. A step never decides whether an image is refused, and changes no `sizes`, `media`, screens or region.
 - **Paths.** No two in one picture are the same, and two images with different names never ask for the same one. None has a drive (one character and a colon, at its start), a backslash, a NUL, or a part that's empty, `.` or `..`. This is about the path's text. It says nothing of links inside your folder, or of names that Windows treats specially, such as `nul.x` or one with a later colon.
 - **Markup.** It offers exactly the files in `files`, each with its width, and with its path added to `base_url`. Every element has its range's `sizes`. In all but the narrowest range, each also has the range's `media` and its widest file's width and height. The `<img>` has your `alt`, `class` and `loading`.
 - **Escaping.** No text of yours can add a tag or an attribute, or leave one open, as std's model of a browser reads the markup. No address has whitespace, or a comma at either end, to upset a `srcset`. The part that comes from a file's path decodes back to that path.
-- **Refusals.** An image is refused if its focus, a rectangle, its name, its formats or a file's size breaks the rules under Options. If it's at least a pixel wide on some screen, it's refused for no other reason.
+- **Refusals.** An image is refused if its focus, a rectangle, its name, its formats or the size of a file that a screen needs breaks the rules under Options. If it's at least a pixel wide on some screen, it's refused for no other reason.
 
 The claims are on `picture` and the functions that it calls, and in proved.stet. The layout's exact width is defined by `described_width`, in src/layout.stet, and a crop's region by `Crop.picks`, in src/crop.stet. The proofs assume the claims of std and big.
 

@@ -9,7 +9,7 @@ import ./src/element { a_picture_reads_back, reads_as_picture }
 import ./src/image { before_number, ends_like_a_region, is_in_order, is_inside_folder, label_of }
 import ./src/ladder { Ladder, is_taken }
 import ./src/layout { Exact, content_width, is_shown }
-import ./src/ranges { Offer, offers_of }
+import ./src/ranges { Offer, offers_of, widths_of }
 import ./src/sizes { first_match }
 import ./src/tags { children, narrowest_children }
 
@@ -56,7 +56,7 @@ pub proof fn a_browser_takes_the_right_crop(
   a_browser_finds_its_range(image, layout, options, screen)
   if offers_of(image, layout, options.screens, options.ladder) returns offers {
     offer = offers[taken_offer(offers, screen)]
-    widths = options.ladder.widths(offer.range.sizes, offer.range.region.width)
+    widths = widths_of(image, offer.range.region, offer.range.sizes, options.ladder)
     prove offer.has_files_of(image, widths) and widths.has(offer.files[0].width)
     prove image.asks_for(offer.range.region, screen)
   }
@@ -90,7 +90,7 @@ pub proof fn a_browser_takes_a_suitable_file(
   if offers_of(image, layout, options.screens, options.ladder) returns offers {
     offer = offers[taken_offer(offers, screen)]
     sizes = offer.range.sizes
-    widths = options.ladder.widths(sizes, offer.range.region.width)
+    widths = widths_of(image, offer.range.region, sizes, options.ladder)
     prove offer.range.screens.has(screen) and offer.has_files_of(image, widths)
 
     // Every format has the whole ladder, so a browser chooses as it would from the ladder itself.
@@ -173,7 +173,7 @@ pub proof fn a_step_changes_only_files(
   }
 }
 
-// An image that gets a picture with one step gets one with any other.
+// An image that gets a picture with one step isn't refused with any other.
 pub proof fn a_step_never_decides_a_refusal(
   image: Image,
   layout: [Container],
@@ -181,7 +181,7 @@ pub proof fn a_step_never_decides_a_refusal(
   step: WidthStep,
 ) {
   spec stepped = Options { ..options, ladder: Ladder { ..options.ladder, step } }
-  claim (picture(image, layout, options) succeeds) == (picture(image, layout, stepped) succeeds)
+  claim if picture(image, layout, options) returns _ { not picture(image, layout, stepped) fails _ }
 }
 
 // No name, description, class or address can add a tag or an attribute, or leave one open.

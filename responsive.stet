@@ -83,8 +83,7 @@ pub fn picture(image: Image, layout: [Container], options: Options = Options {})
     == (image.has_usable_crops()
       and cuts_of(image, layout, options.screens).size > 0
       and every cut in cuts_of(image, layout, options.screens) {
-        ladder_widths = options.ladder.widths(Sizes(layout, cut.screens), cut.region.width)
-        ladder_widths.size > 0 and image.can_be_offered_at(cut.region, ladder_widths)
+        ranging.can_offer(image, cut.region, Sizes(layout, cut.screens), options.ladder.densities)
       })
 
   claim if image.has_usable_crops() and cuts_of(image, layout, options.screens).size != 1 {

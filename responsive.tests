@@ -223,7 +223,8 @@ test "extreme numbers still give a picture, if its files fit their format" (
   options = Options { screens, ladder: Ladder { densities: [1, density], step: each(1, step) } }
   image = Image { ..ann, width, height, formats: [:png] }
   shown = layout + [Container(:min_width(1))]
-  widest = options.ladder.widths(Sizes(shown, screens), width).last() else {
+  unrounded = Ladder { ..options.ladder, step: 1 }
+  widest = unrounded.widths(Sizes(shown, screens), width).last() else {
     expect hides(layout, screens.min) and hides(layout, screens.max)
     expect picture(image, shown, options) fails :never_visible
     return

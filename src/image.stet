@@ -103,6 +103,30 @@ internal fn Image.offered_formats(self) -> List<Format> fails Problem {
   formats
 }
 
+// Returns the widest file of a region that all of the image's formats can hold, or 0 if there's
+// none.
+internal fn Image.max_file_width(self, region: Region) -> Size {
+  claim every width in 1..=region.width { (width <= result) == @formats_hold(region, width) }
+
+  var widest: Size = region.width
+  for at, format in @formats {
+    invariant every width in 1..=region.width {
+      (width <= widest) == every done in @formats[..at] { done.holds(region, width) }
+    }
+
+    widest = min(widest, format.max_file_width(region))
+  }
+
+  widest
+}
+
+fn Format.max_file_width(self, region: Region) -> Size {
+  claim every width: Side { (width <= result) == @holds(region, width) }
+
+  // A height is rounded to the nearest row, so it has to be less than half a row over the limit.
+  min(@max_side, (region.width * (2 * @max_side + 1) - 1) / (2 * region.height))
+}
+
 pub fn Image.whole_source(self) -> Region {
   Region { left: 0, top: 0, width: @width, height: @height }
 }
@@ -213,11 +237,18 @@ pub spec fn Image.is_offered_at(self, widths: [Side], files: [File]) -> Bool {
 
 // Whether there's no reason to refuse the image, given a region and the widths of its files.
 pub spec fn Image.can_be_offered_at(self, region: Region, widths: [Side]) -> Bool {
-  is_inside_folder(@name) and @has_usable_formats() and every format in @formats {
-    every width in widths {
-      width <= format.max_side and scaled_height(region, width) <= format.max_side
-    }
-  }
+  is_inside_folder(@name)
+    and @has_usable_formats()
+    and every width in widths { @formats_hold(region, width) }
+}
+
+// Whether a file of a region at this width is small enough for each of the image's formats.
+pub spec fn Image.formats_hold(self, region: Region, width: Int) -> Bool {
+  every format in @formats { format.holds(region, width) }
+}
+
+spec fn Format.holds(self, region: Region, width: Int) -> Bool {
+  width <= @max_side and scaled_height(region, width) <= @max_side
 }
 
 pub spec fn Image.has_usable_formats(self) -> Bool {

@@ -23,15 +23,12 @@ pub data Ladder {
 data Need { least: Side, most: Side }
 
 // Returns the widths to offer, narrowest first. There are none if the image is never visible.
-//
-// It rounds up the widest need, and then each time the widest that the last file is too wide for.
-// With a step of 1, no shorter list would serve them all.
 pub fn Ladder.widths(self, sizes: Sizes, source_width: Side) -> List<Side> {
   claim every width in result { width <= source_width }
   claim every at in 1..result.size { result[at - 1] < result[at] }
 
   // Each is a multiple of the step, wherever it can be.
-  claim every width in result { @is_round_enough(width, source_width) }
+  claim every width in result { @is_round_enough(width, source_width, source_width) }
 
   // A file is less than a step above a need that the next is too wide for.
   claim every at in 1..result.size { @is_too_wide_for(result[at], result[at - 1] - @step + 1) }
@@ -52,16 +49,38 @@ pub fn Ladder.widths(self, sizes: Sizes, source_width: Side) -> List<Side> {
   }
 
   // The file that a browser takes is never blurred or wasteful.
-  claim every range in sizes.ranges {
-    every density in @densities {
-      every screen: Px {
-        every width in result {
-          if range.screens.has(screen) and is_taken(width, result, range.width, screen, density) {
-            @suits(width, range.width, screen, density, source_width)
-          }
-        }
-      }
+  claim @suits_every_screen(result, sizes, source_width)
+
+  @widths_within(sizes, source_width, source_width)
+}
+
+// The same, except that no need is rounded up to more than `max_width`.
+//
+// It rounds up the widest need, and then each time the widest that the last file is too wide for.
+// With a step of 1, no shorter list would serve them all.
+internal fn Ladder.widths_within(
+  self,
+  sizes: Sizes,
+  source_width: Side,
+  max_width: Size,
+) -> List<Side> {
+  claim (result.size > 0) == sizes.is_visible()
+  claim every width in result { width <= source_width }
+  claim every at in 1..result.size { result[at - 1] < result[at] }
+  claim every width in result { @is_round_enough(width, source_width, max_width) }
+  claim every at in 1..result.size { @is_too_wide_for(result[at], result[at - 1] - @step + 1) }
+  claim if sizes.is_visible() {
+    every range in sizes.ranges {
+      every density in @densities { @serves_range(result, range, density, source_width) }
     }
+  }
+
+  claim @suits_every_screen(result, sizes, source_width)
+
+  // Whatever the step, a file is over the maximum only if a screen needs one that is.
+  claim if sizes.is_visible() {
+    (every width in result { width <= max_width })
+      == needs_at_most(max_width, sizes, @densities, source_width)
   }
 
   if not sizes.is_visible() { return [] }
@@ -71,7 +90,11 @@ pub fn Ladder.widths(self, sizes: Sizes, source_width: Side) -> List<Side> {
   while widest_need(needs, limit) is some(need) {
     decreases limit
     invariant limit <= source_width and every offered in widths { offered <= source_width }
-    invariant every offered in widths { @is_round_enough(offered, source_width) }
+    invariant every offered in widths { @is_round_enough(offered, source_width, max_width) }
+    invariant if needs_at_most(max_width, sizes, @densities, source_width) {
+      every offered in widths { offered <= max_width }
+    }
+
     invariant every at in 1..widths.size {
       widths[at] < widths[at - 1] and @is_too_wide_for(widths[at - 1], widths[at] - @step + 1)
     }
@@ -81,7 +104,7 @@ pub fn Ladder.widths(self, sizes: Sizes, source_width: Side) -> List<Side> {
       if is_needed(needs, needed) { @serves(widths, needed) }
     }
 
-    width = @rounded(need, source_width)
+    width = @rounded(need, source_width, max_width)
     widths.push(width)
     limit = @least_served_by(width) - 1
   }
@@ -93,20 +116,22 @@ pub fn Ladder.widths(self, sizes: Sizes, source_width: Side) -> List<Side> {
     serving_needs_serves_screens(self, widths, needs, range, density, source_width)
   }
 
+  proof serving_screens_suits_them(self, widths, sizes, source_width)
   widths
 }
 
 // Returns the width of the file for a need: the next multiple of the step, or the source's width if
-// that's less. If that would be wasteful, the need stays as it is.
-fn Ladder.rounded(self, need: Side, source_width: Side) -> Side {
+// that's less. If that would be wasteful, or over `max_width`, the need stays as it is.
+fn Ladder.rounded(self, need: Side, source_width: Side, max_width: Size) -> Side {
   proved require need <= source_width
   claim need <= result <= source_width and result < need + @step
-  claim not @is_too_wide_for(result, need) and @is_round_enough(result, source_width)
+  claim not @is_too_wide_for(result, need) and @is_round_enough(result, source_width, max_width)
+  claim result <= max(need, max_width)
 
   if @step == 1 { return need }  // This saves two divisions for each file.
 
   width = Side(min(need.round_up(@step), source_width))
-  if need >= @least_served_by(width) { width } else { need }
+  if width <= max_width and need >= @least_served_by(width) { width } else { need }
 }
 
 // Returns the narrowest need that a file isn't too wide for.
@@ -124,6 +149,12 @@ fn Ladder.needs(self, sizes: Sizes, source_width: Side) -> List<Need> {
     }
   }
 
+  claim every limit: Int {
+    if needs_at_most(limit, sizes, @densities, source_width) {
+      every need in result { need.most <= limit }
+    }
+  }
+
   var needs = List<Need>()
   for range in sizes.ranges {
     for density in @densities { needs.push(Need(range, density, source_width)) }
@@ -134,6 +165,7 @@ fn Ladder.needs(self, sizes: Sizes, source_width: Side) -> List<Need> {
 
 fn Need.new(range: Range, density: Density, source_width: Side) -> Need {
   claim result.covers(range, density, source_width)
+  claim result.most == ideal_width(range, range.screens.max, density, source_width)
 
   Need {
     least: max(1, range.width.device_pixels(range.screens.min, density, source_width)),
@@ -144,7 +176,10 @@ fn Need.new(range: Range, density: Density, source_width: Side) -> Need {
 // Returns the greatest width up to `limit` that some screen needs.
 fn widest_need(needs: [Need], limit: Size) -> Side? {
   require limit <= 0x7fff_ffff
-  claim if result is some(width) { width <= limit }
+  claim if result is some(width) {
+    width <= limit and any need in needs { width <= need.most }
+  }
+
   claim every needed in 1..=limit {
     if is_needed(needs, needed) { result is some(width) and needed <= width }
   }
@@ -190,13 +225,37 @@ pub spec fn Ladder.suits(
   }
 }
 
+spec fn Ladder.suits_every_screen(self, widths: [Side], sizes: Sizes, source_width: Int) -> Bool {
+  every range in sizes.ranges {
+    every density in @densities {
+      every screen: Px {
+        every width in widths {
+          if range.screens.has(screen) and is_taken(width, widths, range.width, screen, density) {
+            @suits(width, range.width, screen, density, source_width)
+          }
+        }
+      }
+    }
+  }
+}
+
 // Whether a width is a multiple of the step or the source's own, or else neither the next multiple
-// nor the source's width could take its place without too much to spare.
-spec fn Ladder.is_round_enough(self, width: Int, source_width: Int) -> Bool {
+// nor the source's width could take its place, without too much to spare or passing `max_width`.
+spec fn Ladder.is_round_enough(self, width: Int, source_width: Int, max_width: Int) -> Bool {
+  next = width - width % @step + @step
   width % @step == 0
     or width == source_width
-    or @is_too_wide_for(width - width % @step + @step, width)
-      and @is_too_wide_for(source_width, width)
+    or (@is_too_wide_for(next, width) or next > max_width)
+      and (@is_too_wide_for(source_width, width) or source_width > max_width)
+}
+
+// Whether no screen needs a wider file than `limit`. A range's widest screen needs the most.
+spec fn needs_at_most(limit: Int, sizes: Sizes, densities: [Density], source_width: Int) -> Bool {
+  every range in sizes.ranges {
+    every density in densities {
+      ideal_width(range, range.screens.max, density, source_width) <= limit
+    }
+  }
 }
 
 spec fn is_needed(needs: [Need], width: Int) -> Bool {
@@ -204,7 +263,7 @@ spec fn is_needed(needs: [Need], width: Int) -> Bool {
 }
 
 // The file width that's just sharp on a screen, or the source's if that's less. It's at least 1.
-spec fn ideal_width(range: Range, screen: Px, density: Density, source_width: Int) -> Int {
+pub spec fn ideal_width(range: Range, screen: Px, density: Density, source_width: Int) -> Int {
   max(1, min(range.width.device_pixels_at(screen, density), source_width))
 }
 
@@ -254,4 +313,52 @@ proof fn serving_needs_serves_screens(
   }
 
   claim ladder.serves_range(widths, range, density, source_width)
+}
+
+proof fn serving_screens_suits_them(
+  ladder: Ladder,
+  widths: [Side],
+  sizes: Sizes,
+  source_width: Side,
+) {
+  require every width in widths { width <= source_width }
+  require every range in sizes.ranges {
+    every density in ladder.densities { ladder.serves_range(widths, range, density, source_width) }
+  }
+
+  claim ladder.suits_every_screen(widths, sizes, source_width)
+
+  prove every range in sizes.ranges {
+    every density in ladder.densities {
+      every screen: Px {
+        every width in widths {
+          if range.screens.has(screen) and is_taken(width, widths, range.width, screen, density) {
+            ladder.suits(width, range.width, screen, density, source_width)
+          }
+        }
+      }
+    }
+  } by {
+    a_served_screen_is_suited(ladder, widths, width, range, screen, density, source_width)
+  }
+}
+
+proof fn a_served_screen_is_suited(
+  ladder: Ladder,
+  widths: [Side],
+  width: Side,
+  range: Range,
+  screen: Px,
+  density: Density,
+  source_width: Side,
+) {
+  require every other in widths { other <= source_width }
+  require width <= source_width, is_taken(width, widths, range.width, screen, density)
+  require ladder.serves(widths, ideal_width(range, screen, density, source_width))
+  claim ladder.suits(width, range.width, screen, density, source_width)
+
+  prove every other: Side {
+    range.width.is_covered_by(other, screen, density)
+      == (other >= range.width.device_pixels_at(screen, density))
+  }
 }

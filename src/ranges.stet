@@ -3,8 +3,9 @@
 import ./crop { Region }
 import ./cuts { Cut, cuts_of }
 import ./image { File, Image, Problem, is_in_order, is_inside_folder }
-import ./ladder { Ladder, Side }
+import ./ladder { Ladder, Side, ideal_width }
 import ./layout { Container, Px, Screens, is_shown }
+import ./length { Density }
 import ./sizes { Sizes }
 
 // Some screens that show one region of the source, and the widths that the markup declares on them.
@@ -38,7 +39,10 @@ pub fn offers_of(image: Image, layout: [Container], screens: Screens, ladder: La
         and offer.range.sizes.follows(layout, offer.range.screens)
         and offer.media == offer.range.screens.condition()
         and offer.sizes == offer.range.sizes.text()
-        and offer.has_files_of(image, ladder.widths(offer.range.sizes, offer.range.region.width))
+        and offer.has_files_of(
+          image,
+          widths_of(image, offer.range.region, offer.range.sizes, ladder),
+        )
     }
   }
 
@@ -64,7 +68,7 @@ pub fn offers_of(image: Image, layout: [Container], screens: Screens, ladder: La
 }
 
 fn offer_of(image: Image, layout: [Container], cut: Cut, ladder: Ladder) -> Offer fails Problem {
-  spec ladder_widths = ladder.widths(Sizes(layout, cut.screens), cut.region.width)
+  spec ladder_widths = widths_of(image, cut.region, Sizes(layout, cut.screens), ladder)
   claim if succeeds {
     result.range.screens == cut.screens and result.range.region == cut.region
   }
@@ -75,7 +79,7 @@ fn offer_of(image: Image, layout: [Container], cut: Cut, ladder: Ladder) -> Offe
   }
 
   claim if succeeds { result.has_files_of(image, ladder_widths) }
-  claim succeeds == (ladder_widths.size > 0 and image.can_be_offered_at(cut.region, ladder_widths))
+  claim succeeds == can_offer(image, cut.region, Sizes(layout, cut.screens), ladder.densities)
   claim (fails :never_visible) == (ladder_widths.size == 0)
   claim if Sizes(layout, cut.screens).is_visible() { never fails :never_visible }
   claim every screen: Px {
@@ -83,7 +87,7 @@ fn offer_of(image: Image, layout: [Container], cut: Cut, ladder: Ladder) -> Offe
   }
 
   sizes = Sizes(layout, cut.screens)
-  widths = ladder.widths(sizes, cut.region.width)
+  widths = widths_of(image, cut.region, sizes, ladder)
   if widths.is_empty() { fail :never_visible }
 
   files = image.files_of(cut.region, widths)
@@ -91,6 +95,14 @@ fn offer_of(image: Image, layout: [Container], cut: Cut, ladder: Ladder) -> Offe
   prove files.size > 0
   range = CropRange { screens: cut.screens, region: cut.region, sizes }
   Offer { media: range.screens.condition(), sizes: range.sizes.text(), range, files }
+}
+
+// Returns the widths of a range's files, which are the same in every format.
+pub fn widths_of(image: Image, region: Region, sizes: Sizes, ladder: Ladder) -> List<Side> {
+  claim (result.size > 0 and image.can_be_offered_at(region, result))
+    == can_offer(image, region, sizes, ladder.densities)
+
+  ladder.widths_within(sizes, region.width, image.max_file_width(region))
 }
 
 // Returns the files once each, in the order that they're first offered. Two ranges share files when
@@ -114,6 +126,19 @@ pub fn distinct_files(take offers: List<Offer>) -> List<File> {
 
   if offers.size == 1 { return offers.remove(0).files }
   Set.of(offers.flat_map(offer => offer.files)).into_list()
+}
+
+// Whether there's no reason to refuse a range. That goes by what its screens need, and not by how
+// its files are rounded.
+pub spec fn can_offer(image: Image, region: Region, sizes: Sizes, densities: [Density]) -> Bool {
+  sizes.is_visible()
+    and is_inside_folder(image.name)
+    and image.has_usable_formats()
+    and every range in sizes.ranges {
+      every density in densities {
+        image.formats_hold(region, ideal_width(range, range.screens.max, density, region.width))
+      }
+    }
 }
 
 // Whether the files are the range's region in each format at each of the widths, once each.
