@@ -519,6 +519,13 @@ test "no image that's named after the start of another's path asks for that path
   }
 }
 
+test "a refused name is told what a name has to be" {
+  name = each("./harbor", "a//b", "../harbor", "9:30")
+  expect picture(Image { ..harbor, name }, []) fails problem
+    and problem.text()
+      == `the image's name has to be a relative path with no drive, backslash or NUL, and no part that's empty, "." or ".."`
+}
+
 fn numbers_of(region: Region) -> (Int, Int, Int, Int) {
   (region.left, region.top, region.width, region.height)
 }
