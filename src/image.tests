@@ -195,3 +195,33 @@ test "a name that only comes near to that keeps its paths" {
   name = each(near_misses.words().list())
   expect Image { ..harbor, name }.files([400])[0].path == "{name}-400.jpg"
 }
+
+const name_pieces: List<Text> = ["a", "é", "/", ".", "..", ":", `\`, "\0", " ", "*"]
+
+// Returns a word for each thing that a name mustn't have, and that this one does.
+fn faults_in(name: Str) -> List<Text> {
+  parts = name.split('/').list()
+  checks: List<(Text, Bool)> = [
+    ("drive", name.char_list().get(1) == ':'),
+    ("backslash", name.contains(`\`)),
+    ("NUL", name.contains("\0")),
+    ("empty", parts.has("")),
+    (`"."`, parts.has(".")),
+    (`".."`, parts.has("..")),
+  ]
+
+  checks.filter(check => check.1).map(check => check.0)
+}
+
+test "a name is refused only for a fault, and the message names each one that it has" (
+  pieces: List<u8>,
+) {
+  name = pieces.map(piece => name_pieces[piece % name_pieces.size]).join("")
+  faults = faults_in(name)
+  _ = Image { ..harbor, name }.files([400]) catch problem {
+    expect faults.size > 0 and faults.all(fault => problem.text().contains(fault))
+    return
+  }
+
+  expect faults.is_empty()
+}
