@@ -41,7 +41,10 @@ pub type Problem =
 pub Problem is Shown {
   fn text(self) -> Text {
     match self {
-      :bad_name => "the image's name has to be a relative path that stays inside its folder"
+      :bad_name => {
+        "the image's name has to be a relative path with no drive, backslash or NUL, "
+          + `and no part that's empty, "." or ".."`
+      }
       :no_formats => "the image needs at least one format"
       :hidden_format(format) => "no browser would choose {format}: offer one of jpeg, png and gif"
       :too_large_for(format) => "a side of a {format} file can't exceed {format.max_side} pixels"

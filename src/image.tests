@@ -139,7 +139,7 @@ test "every set of formats is accepted, unless it has two that every browser rea
 
 test "each problem says what to change" {
   expect Problem.bad_name.text()
-    == "the image's name has to be a relative path that stays inside its folder"
+    == `the image's name has to be a relative path with no drive, backslash or NUL, and no part that's empty, "." or ".."`
   expect Problem.no_formats.text() == "the image needs at least one format"
   expect Problem.hidden_format(:gif).text()
     == "no browser would choose gif: offer one of jpeg, png and gif"
