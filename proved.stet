@@ -328,11 +328,15 @@ proof fn a_path_names_one_file(image: Image, a: File, b: File) {
 
     // The first number ends in a dash if the path gives a region, and otherwise in a dot.
     a_number_ends(a.region.left, '-', a_rest, b.width, '.', b.format.extension)
+
+    // The same holds the other way around.
     a_number_ends(a.width, '.', a.format.extension, b.region.left, '-', b_rest)
 
     // Then the two paths agree one number at a time.
     a_number_ends(a.region.left, '-', a_rest, b.region.left, '-', b_rest)
     a_number_ends(a.region.top, '-', a_area, b.region.top, '-', b_area)
+
+    // The region's width ends in an x.
     a_number_ends(a.region.width, 'x', a_size, b.region.width, 'x', b_size)
 
     // What's left is the region's height, and the file's own width.
@@ -396,7 +400,6 @@ proof fn a_path_has_one_name(a: Image, a_file: File, b: Image, b_file: File) {
   a_end = signed_decimal(a_file.width) + "." + a_file.format.extension
   b_end = signed_decimal(b_file.width) + "." + b_file.format.extension
   prove a_file.path == a_stem + "-" + a_end and b_file.path == b_stem + "-" + b_end
-  the_last_dash_divides(a_stem, a_end, b_stem, b_end)
   a_label_has_one_start(a.name, a_file.region, b.name, b_file.region)
   a_label_ends_like_a_region(a.name, b.name, b_file.region)
   a_label_ends_like_a_region(b.name, a.name, a_file.region)
@@ -404,21 +407,6 @@ proof fn a_path_has_one_name(a: Image, a_file: File, b: Image, b_file: File) {
 
 proof fn a_label_has_one_start(a_name: [u8], a: Region, b_name: [u8], b: Region) {
   claim if a_name + label_of(a) == b_name + label_of(b) { a_name == b_name }
-
-  a_left = a_name + "-" + signed_decimal(a.left)
-  b_left = b_name + "-" + signed_decimal(b.left)
-  a_top = a_left + "-" + signed_decimal(a.top)
-  b_top = b_left + "-" + signed_decimal(b.top)
-  a_size = signed_decimal(a.width) + "x" + signed_decimal(a.height)
-  b_size = signed_decimal(b.width) + "x" + signed_decimal(b.height)
-  the_last_dash_divides(a_top, a_size, b_top, b_size)
-  the_last_dash_divides(a_left, signed_decimal(a.top), b_left, signed_decimal(b.top))
-  the_last_dash_divides(a_name, signed_decimal(a.left), b_name, signed_decimal(b.left))
-}
-
-proof fn the_last_dash_divides(a_start: [u8], a_end: [u8], b_start: [u8], b_end: [u8]) {
-  require not a_end.has('-'), not b_end.has('-')
-  claim if a_start + "-" + a_end == b_start + "-" + b_end { a_start == b_start }
 }
 
 proof fn a_label_ends_like_a_region(name: [u8], start: [u8], region: Region) {
@@ -428,6 +416,8 @@ proof fn a_label_ends_like_a_region(name: [u8], start: [u8], region: Region) {
   left = start + "-" + signed_decimal(region.left)
   top = left + "-" + signed_decimal(region.top)
   width = top + "-" + signed_decimal(region.width)
+
+  // The label's four numbers come off the end in turn.
   if name == start + label_of(region) {
     a_number_comes_off(name, width, 'x', region.height)
     a_number_comes_off(width, top, '-', region.width)

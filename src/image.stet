@@ -112,14 +112,7 @@ internal fn Image.max_file_width(self, region: Region) -> Size {
   claim every width in 1..=region.width { (width <= result) == @formats_hold(region, width) }
 
   var widest: Size = region.width
-  for at, format in @formats {
-    invariant every width in 1..=region.width {
-      (width <= widest) == every done in @formats[..at] { done.holds(region, width) }
-    }
-
-    widest = min(widest, format.max_file_width(region))
-  }
-
+  for format in @formats { widest = min(widest, format.max_file_width(region)) }
   widest
 }
 

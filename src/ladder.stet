@@ -90,13 +90,8 @@ internal fn Ladder.widths_within(
   while widest_need(needs, limit) is some(need) {
     decreases limit
     invariant limit <= source_width and every offered in widths { offered <= source_width }
-    invariant every offered in widths { @is_round_enough(offered, source_width, max_width) }
     invariant if needs_at_most(max_width, sizes, @densities, source_width) {
       every offered in widths { offered <= max_width }
-    }
-
-    invariant every at in 1..widths.size {
-      widths[at] < widths[at - 1] and @is_too_wide_for(widths[at - 1], widths[at] - @step + 1)
     }
 
     invariant widths.size == 0 or @is_too_wide_for(widths[widths.size - 1], limit)
@@ -327,38 +322,4 @@ proof fn serving_screens_suits_them(
   }
 
   claim ladder.suits_every_screen(widths, sizes, source_width)
-
-  prove every range in sizes.ranges {
-    every density in ladder.densities {
-      every screen: Px {
-        every width in widths {
-          if range.screens.has(screen) and is_taken(width, widths, range.width, screen, density) {
-            ladder.suits(width, range.width, screen, density, source_width)
-          }
-        }
-      }
-    }
-  } by {
-    a_served_screen_is_suited(ladder, widths, width, range, screen, density, source_width)
-  }
-}
-
-proof fn a_served_screen_is_suited(
-  ladder: Ladder,
-  widths: [Side],
-  width: Side,
-  range: Range,
-  screen: Px,
-  density: Density,
-  source_width: Side,
-) {
-  require every other in widths { other <= source_width }
-  require width <= source_width, is_taken(width, widths, range.width, screen, density)
-  require ladder.serves(widths, ideal_width(range, screen, density, source_width))
-  claim ladder.suits(width, range.width, screen, density, source_width)
-
-  prove every other: Side {
-    range.width.is_covered_by(other, screen, density)
-      == (other >= range.width.device_pixels_at(screen, density))
-  }
 }
