@@ -54,6 +54,8 @@ pub fn cuts_of(image: Image, layout: [Container], screens: Screens) -> List<Cut>
       if screens.has(screen) and is_shown(layout, screen) { serve(shown, image, screen) }
     }
 
+    // The prover takes most of a minute to see this by itself.
+    proof kept_cuts_descend(cuts, cut => Sizes(layout, cut.screens).is_visible(), screens)
     fewer = joined(shown, screens)
     if fewer.size == cuts.size { break }
     cuts = fewer
@@ -179,4 +181,9 @@ spec fn serve(cuts: [Cut], image: Image, screen: Px) -> Bool {
 
 spec fn Cut.covers(self, part: Cut) -> Bool {
   @region == part.region and @screens.min <= part.screens.min and part.screens.max <= @screens.max
+}
+
+proof fn kept_cuts_descend(cuts: [Cut], is_kept: fn(Cut) -> Bool, screens: Screens) {
+  require descend(cuts, screens)
+  claim descend(cuts.filter(is_kept), screens)
 }
