@@ -236,7 +236,7 @@ spec fn Ladder.suits_every_screen(self, widths: [Side], sizes: Sizes, source_wid
 
 // Whether a width is a multiple of the step or the source's own, or else neither the next multiple
 // nor the source's width could take its place, without too much to spare or passing `max_width`.
-spec fn Ladder.is_round_enough(self, width: Int, source_width: Int, max_width: Int) -> Bool {
+pub spec fn Ladder.is_round_enough(self, width: Int, source_width: Int, max_width: Int) -> Bool {
   next = width - width % @step + @step
   width % @step == 0
     or width == source_width

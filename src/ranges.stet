@@ -102,6 +102,11 @@ pub fn widths_of(image: Image, region: Region, sizes: Sizes, ladder: Ladder) -> 
   claim (result.size > 0 and image.can_be_offered_at(region, result))
     == can_offer(image, region, sizes, ladder.densities)
 
+  // Each is a multiple of the step, wherever it can be.
+  claim every width in result {
+    ladder.is_round_enough(width, region.width, image.max_file_width(region))
+  }
+
   ladder.widths_within(sizes, region.width, image.max_file_width(region))
 }
 
