@@ -1,7 +1,7 @@
 # Notes
 
 ## Open questions
-None.
+- **Should a name that ends in `-N-N-NXN`, with a capital X, always give its region too?** It keeps its paths, as any other name does. So on a disk that ignores case, an uncropped "harbor-0-0-500X400" clashes with that crop of "harbor", though the two names differ in more than case.
 
 ## Rules that must always hold
 1. On every screen that I support, the width that the markup declares is within a pixel of the width that my layout gives the image, whichever element a browser takes.
