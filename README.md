@@ -103,7 +103,7 @@ harbor-400-0-1600x2000-1536.jpg: cut 1600 x 2000 at (400, 0)
 
 To produce a file, cut its `region` out of the source, and scale that to its `width` and `height`.
 
-A path gives the region unless that's the whole source. But if a name ends in `-N-N-NxN`, where each N is one or more digits from 0 to 9, its paths always do, so that they can't be those of another image's crop. An uncropped `shot-2024-01-15-1920x1080` has files such as `shot-2024-01-15-1920x1080-0-0-3000x2000-250.jpg`.
+A file's path is `NAME-WIDTH.EXTENSION` if its region is the whole source, and otherwise `NAME-LEFT-TOP-WxH-WIDTH.EXTENSION`. But if a name ends in `-N-N-NxN`, where each N is one or more digits from 0 to 9, its paths always give the region, so that they can't be those of another image's crop. An uncropped `shot-2024-01-15-1920x1080` has files such as `shot-2024-01-15-1920x1080-0-0-3000x2000-250.jpg`.
 
 | Crop | Its region is |
 |-|-|
@@ -157,7 +157,7 @@ A step is from 1 to 10,000, and others panic, so check one from outside with `Wi
 A file's side can be up to 32,768 pixels in AVIF, 16,383 in WebP, 65,500 in JPEG, 1,000,000 in PNG and 65,535 in GIF, which is what their usual libraries will write and read back. That applies to a file as it's cropped.
 
 ## Limits
-- **Screens.** Only those in `screens` are supported, which by default is 320 to 3840 CSS pixels. Any other gets the nearest range's crop and formula, and may get a file of the wrong size.
+- **Screens.** Only those in `screens` are supported, which by default is 320 to 3840 CSS pixels. Breakpoints outside them are ignored, so any other screen gets the crop and formula of the nearest supported one, and may get a file of the wrong size.
 - **Names.** One that Windows can't store, such as `10:30`, `a?b` or `nul.x`, is accepted. Names that differ only in case still clash on a disk that ignores case. There, so does `harbor-0-0-500X400` with that crop of `harbor`.
 - **The base address.** It's used as given, even if it has a `?` or a `#`, and the path goes at its end, after a `/` if it lacks one. So `/resize?src=` gives `/resize?src=/harbor-295.jpg`, but with `/img?v=2` no address leads to its file.
 - **Area.** Only a file's sides are limited. By default libavif reads no more than 16,384 × 16,384 pixels in all.
