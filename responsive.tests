@@ -721,3 +721,76 @@ test "no focus or rectangle panics, or gives a region outside the source" (
     expect file.region.top + file.region.height <= height and file.height <= file.region.height
   }
 }
+
+test "a format's limit stops the rounding in one crop range only" {
+  crops = Crops(:ratio(1, 1)).from(600, :whole)
+  infographic = Image { ..harbor, width: 1000, height: 20_000, formats: [:webp], crops }
+  found = picture(infographic, [Container(:fixed(405))], with_step(50))
+  [_, source, img] = start_tags(found.markup) else panic("there are two elements")
+  expect source.get("srcset") == "/harbor-450.webp 450w, /harbor-810.webp 810w"
+  expect img.get("srcset")
+    == "/harbor-0-9500-1000x1000-450.webp 450w, /harbor-0-9500-1000x1000-850.webp 850w"
+  expect dimensions(found.files) == [(450, 9000), (810, 16_200), (450, 450), (850, 850)]
+  expect found.files[2..].all(file => numbers_of(file.region) == (0, 9500, 1000, 1000))
+}
+
+test "a hidden section, crops and a step work together" {
+  crops = Crops(:ratio(1, 1)).from(1000, :ratio(2, 1)).from(1400, :whole)
+  found = picture(Image { ..harbor, crops }, [section, Container(:fixed(360))], with_step(100))
+  [_, source, img] = start_tags(found.markup) else panic("there are two elements")
+  expect source.get("media") == "(min-width: 1400px)" and source.get("sizes") == "360px"
+  expect source.get("srcset") == "/harbor-400.jpg 400w, /harbor-800.jpg 800w"
+  expect img.get("sizes") == "(min-width: 1000px) 360px, 0px"
+  expect read_srcset(value_of(img, "srcset")).map(one => one.url)
+    == [1, 400, 800].map(width => "/harbor-0-250-3000x1500-{width}.jpg")
+  expect found.files[2..].all(file => numbers_of(file.region) == (0, 250, 3000, 1500))
+}
+
+test "an image with several problems is refused for the first of them" {
+  hidden = [Container(:fixed(0))]
+  faulty = Image { ..harbor, name: "./harbor", formats: [] }
+  focus = Point { x: -1, y: 0 }
+  expect picture(Image { ..faulty, focus }, hidden) fails :focus_outside_source(_)
+
+  outside = Crops(:rectangle(Rectangle { left: 2501, top: 0, width: 500, height: 400 }))
+  expect picture(Image { ..faulty, crops: outside, focus }, hidden) fails :focus_outside_source(_)
+  expect picture(Image { ..faulty, crops: outside }, hidden) fails :rectangle_outside_source(_)
+
+  crops = each(Crops(:whole), Crops(:whole).from(600, :ratio(1, 1)))
+  expect picture(Image { ..faulty, crops }, hidden) fails :never_visible
+  expect picture(Image { ..faulty, crops }, []) fails :bad_name
+  expect picture(Image { ..faulty, crops, name: "harbor" }, []) fails :no_formats
+  expect picture(
+    Image { ..harbor, height: 200_000, formats: [:jpeg, :png] },
+    [],
+  ) fails :hidden_format(:png)
+}
+
+test "a coarse step leaves some of the cards' files as they are" {
+  expect widths_of(picture(harbor, cards, with_step(200)))
+    == [319, 400, 479, 600, 639, 800, 1000, 1200]
+}
+
+test "an image that's squeezed to nothing gets many tiny files" {
+  widths = widths_of(picture(harbor, [Container(:beside(400))]))
+  expect widths.size == 31 and widths[..8] == [1, 2, 3, 4, 6, 8, 11, 15] and widths.last() == 3000
+}
+
+test "a long name is accepted, though its paths are over 255 bytes" {
+  name = "a".repeat(240)
+  image = Image { ..harbor, name, formats: [:webp], crops: Crops(:ratio(4, 5)) }
+  paths = picture(image, [Container(:fixed(48))]).files.map(file => file.path)
+  expect paths == ["{name}-700-0-1600x2000-48.webp", "{name}-700-0-1600x2000-96.webp"]
+  expect paths.all(path => path.size == 264)
+}
+
+test "a name may have a folder that looks like another image's file" {
+  expect paths_of(Image { ..harbor, name: "harbor-250.jpg/x" })
+    == ["harbor-250.jpg/x-250.jpg", "harbor-250.jpg/x-500.jpg"]
+}
+
+test "files at the caller's own widths are of the whole source, whatever the crop" {
+  region = Region { left: 0, top: 0, width: 3000, height: 2000 }
+  expect Image { ..harbor, crops: Crops(:ratio(1, 1)) }.files([400])
+    == [File { path: "harbor-400.jpg", format: :jpeg, width: 400, height: 267, region }]
+}
