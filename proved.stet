@@ -56,7 +56,7 @@ pub proof fn a_browser_takes_the_right_crop(
   a_browser_finds_its_range(image, layout, options, screen)
   if offers_of(image, layout, options.screens, options.ladder) returns offers {
     offer = offers[taken_offer(offers, screen)]
-    widths = widths_of(image, offer.range.region, offer.range.sizes, options.ladder)
+    widths = widths_of(image, offer.range, options.ladder)
     prove offer.has_files_of(image, widths) and widths.has(offer.files[0].width)
     prove image.asks_for(offer.range.region, screen)
   }
@@ -90,7 +90,7 @@ pub proof fn a_browser_takes_a_suitable_file(
   if offers_of(image, layout, options.screens, options.ladder) returns offers {
     offer = offers[taken_offer(offers, screen)]
     sizes = offer.range.sizes
-    widths = widths_of(image, offer.range.region, sizes, options.ladder)
+    widths = widths_of(image, offer.range, options.ladder)
     prove offer.range.screens.has(screen) and offer.has_files_of(image, widths)
 
     // Every format has the whole ladder, so a browser chooses as it would from the ladder itself.

@@ -7,7 +7,7 @@ pub module
 
 import ./src/crop
 import ./src/curve
-import ./src/cuts { cuts_of }
+import ./src/cuts { crop_ranges_of }
 import ./src/element { written_picture }
 import ./src/image as images
 import ./src/ladder
@@ -46,7 +46,7 @@ pub type Rectangle = crop.Rectangle
 pub type Point = crop.Point
 pub type Region = crop.Region
 pub type Offset = crop.Offset
-pub type CropRange = ranging.CropRange
+pub type CropRange = cuts.CropRange
 
 // What a caller can adjust.
 pub type Options = tags.Options
@@ -78,21 +78,21 @@ pub fn picture(image: Image, layout: [Container], options: Options = Options {})
       and result.markup == written_picture(tags.children(found, image.alt, options))
   }
 
-  // No image is refused without a reason.
-  claim succeeds
-    == (image.has_usable_crops()
-      and cuts_of(image, layout, options.screens).size > 0
-      and every cut in cuts_of(image, layout, options.screens) {
-        ranging.can_offer(image, cut.region, Sizes(layout, cut.screens), options.ladder.densities)
-      })
+  // This is the whole rule for refusals. An image gets a picture just if its crops are usable, some
+  // screen shows it, and each crop range can be offered at the widths that its screens need. Those
+  // are the needs before they're rounded, so the step has no say.
+  claim if image.has_usable_crops() {
+    shown = crop_ranges_of(image, layout, options.screens)
+    are_offerable = every one in shown {
+      image.can_be_offered_at(one.region, ranging.widest_needs(one, options.ladder.densities))
+    }
 
-  claim if image.has_usable_crops() and cuts_of(image, layout, options.screens).size != 1 {
-    (fails :never_visible) == (cuts_of(image, layout, options.screens).size == 0)
-  }
-
-  claim if image.has_usable_crops() and cuts_of(image, layout, options.screens) is [only] {
-    (fails :never_visible)
-      == (options.ladder.widths(Sizes(layout, options.screens), only.region.width).size == 0)
+    // The laws in proved.stet can only use `shown` if they know that its call returns.
+    crop_ranges_of(image, layout, options.screens) returns _
+      and succeeds == (shown.size > 0 and are_offerable)
+      and (fails :never_visible) == (shown.size == 0)
+  } else {
+    fails and not fails :never_visible
   }
 
   offers = ranging.offers_of(image, layout, options.screens, options.ladder)
@@ -105,6 +105,8 @@ pub fn picture(image: Image, layout: [Container], options: Options = Options {})
 
   markup = tags.picture_element(offers, image.alt, options)
   ranges = offers.map(offer => offer.range)
+
+  // A lone crop range has all of the screens, so this saves working out the same sizes again.
   sizes = if ranges is [only] { only.sizes } else { Sizes(layout, options.screens) }
   Picture { markup, files: ranging.distinct_files(offers), sizes, ranges }
 }

@@ -5,48 +5,48 @@ import ./image { Image }
 import ./layout { Container, Px, Screens, is_shown }
 import ./sizes { Sizes }
 
-// Some screens, and the region of the source that they show.
-pub data Cut { screens: Screens, region: Region }
+// Some screens that show one region of the source, and the widths that the markup declares on them.
+pub data CropRange { screens: Screens, region: Region, sizes: Sizes }
 
-// Returns the ranges that need elements of their own, widest screens first. If the image is never
-// visible there are none, or there's one that gets no files.
-pub fn cuts_of(image: Image, layout: [Container], screens: Screens) -> List<Cut> {
+// Returns the crop ranges that need elements of their own, widest screens first. Each shows the
+// image, so there are none if it's never visible.
+pub fn crop_ranges_of(image: Image, layout: [Container], screens: Screens) -> List<CropRange> {
   proved require image.has_usable_crops()
   claim result.size == 0 or divide(result, screens)
   claim are_inside(result, image) and neighbors_differ(result)
-  claim result.size <= 1 or every cut in result { Sizes(layout, cut.screens).is_visible() }
+  claim have_own_sizes(result, layout) and every one in result { one.sizes.is_visible() }
 
-  // A screen that shows the image is in a range with the region that was asked for there.
+  // A screen that shows the image is in a crop range with the region that was asked for there.
   claim every screen: Px {
     if screens.has(screen) and is_shown(layout, screen) { serve(result, image, screen) }
   }
 
-  // With no breakpoint among the screens, there's one range.
+  // With no breakpoint among the screens there's one crop range, unless none shows the image.
   claim if image.crops.is_steady(screens) {
-    result.size == 1 and image.asks_for(result[0].region, screens.min)
+    result.size == (if Sizes(layout, screens).is_visible() { 1 } else { 0 })
+      and every one in result { image.asks_for(one.region, screens.min) }
   }
 
-  // This repeats because a range's sizes depend on its ends. A sliver of the image that was
+  // This repeats because a crop range's sizes depend on its ends. A sliver of the image that was
   // declared as 0.01px may round to nothing once other screens have joined it.
-  var cuts = divided(image, screens)
-  while cuts.size > 1 {
-    decreases cuts.size
-    invariant cuts.size == 0 or divide(cuts, screens)
-    invariant are_inside(cuts, image)
+  var crop_ranges = split_at_breakpoints(image, layout, screens)
+  while need_joining(crop_ranges) {
+    decreases crop_ranges.size
+    invariant crop_ranges.size == 0 or divide(crop_ranges, screens)
+    invariant are_inside(crop_ranges, image) and have_own_sizes(crop_ranges, layout)
     invariant every screen: Px {
-      if screens.has(screen) and is_shown(layout, screen) { serve(cuts, image, screen) }
+      if screens.has(screen) and is_shown(layout, screen) { serve(crop_ranges, image, screen) }
     }
 
     invariant if image.crops.is_steady(screens) {
-      cuts.size == 1 and image.asks_for(cuts[0].region, screens.min)
+      (crop_ranges.size == 1 or crop_ranges.size == 0 and not Sizes(layout, screens).is_visible())
+        and every one in crop_ranges { image.asks_for(one.region, screens.min) }
     }
 
-    shown = cuts.filter(cut => Sizes(layout, cut.screens).is_visible())
-    prove every cut in cuts {
+    shown = crop_ranges.filter(one => one.sizes.is_visible())
+    prove every one in crop_ranges {
       every screen: Px {
-        if cut.screens.has(screen) and is_shown(layout, screen) {
-          Sizes(layout, cut.screens).is_visible()
-        }
+        if one.screens.has(screen) and is_shown(layout, screen) { one.sizes.is_visible() }
       }
     }
 
@@ -55,135 +55,172 @@ pub fn cuts_of(image: Image, layout: [Container], screens: Screens) -> List<Cut>
     }
 
     // The prover takes most of a minute to see this by itself.
-    proof kept_cuts_descend(cuts, cut => Sizes(layout, cut.screens).is_visible(), screens)
-    fewer = joined(shown, screens)
-    if fewer.size == cuts.size { break }
-    cuts = fewer
+    proof kept_ones_descend(crop_ranges, one => one.sizes.is_visible(), screens)
+    crop_ranges = joined(shown, layout, screens)
   }
 
-  cuts
+  crop_ranges
 }
 
-// Returns a cut for each crop that one of the screens reaches, widest first.
-fn divided(image: Image, screens: Screens) -> List<Cut> {
+// Returns a crop range for each crop that one of the screens reaches, widest first.
+fn split_at_breakpoints(image: Image, layout: [Container], screens: Screens) -> List<CropRange> {
   proved require image.has_usable_crops()
-  claim divide(result, screens) and are_inside(result, image)
+  claim divide(result, screens) and are_inside(result, image) and have_own_sizes(result, layout)
   claim every screen: Px {
     if screens.has(screen) { serve(result, image, screen) }
   }
 
   claim if image.crops.is_steady(screens) { result.size == 1 }
 
-  var cuts: List<Cut> = [first_cut(image, screens)]
-  while cuts[0].screens.max < screens.max {
-    decreases screens.max.units - cuts[0].screens.max.units
-    invariant are_unbroken(cuts, screens) and cuts[cuts.size - 1].screens.min == screens.min
+  var found: List<CropRange> = [first_crop_range(image, layout, screens)]
+  var reached = found[0].screens.max
+  while reached < screens.max {
+    decreases screens.max.units - reached.units
+    invariant found.size > 0 and found[found.size - 1].screens.max == reached
+    invariant are_unbroken(found.reversed(), screens) and found[0].screens.min == screens.min
+    invariant have_own_sizes(found, layout)
     invariant every screen: Px {
-      if screens.min <= screen <= cuts[0].screens.max { serve(cuts, image, screen) }
+      if screens.min <= screen <= reached { serve(found, image, screen) }
     }
 
-    cuts.insert(0, first_cut(image, Screens { min: cuts[0].screens.max + 0.01, max: screens.max }))
+    next = first_crop_range(image, layout, Screens { min: reached + 0.01, max: screens.max })
+    reached = next.screens.max
+    found.push(next)
   }
 
-  cuts
+  found.reverse()
+  found
 }
 
 // Returns the narrow end of `screens`, up to the crop's next breakpoint.
-fn first_cut(image: Image, screens: Screens) -> Cut {
+fn first_crop_range(image: Image, layout: [Container], screens: Screens) -> CropRange {
   proved require image.has_usable_crops()
   claim result.screens.min == screens.min and result.screens.max <= screens.max
   claim if image.crops.is_steady(screens) { result.screens == screens }
-  claim result.region.is_inside(image.width, image.height)
+  claim result.region.is_inside(image.width, image.height) and have_own_sizes([result], layout)
   claim every screen: Px {
     if result.screens.has(screen) { image.asks_for(result.region, screen) }
   }
 
-  Cut { screens: image.crops.before_next_breakpoint(screens), region: image.region_at(screens.min) }
+  steady = image.crops.before_next_breakpoint(screens)
+  CropRange { screens: steady, region: image.region_at(screens.min), sizes: Sizes(layout, steady) }
 }
 
-// Stretches each cut up to the next wider one, and the narrowest down as well, so that they cover
-// the screens. Neighbors with the same region become one.
-fn joined(shown: [Cut], screens: Screens) -> List<Cut> {
+// Whether some crop range never shows the image, or has the same region as its neighbor.
+fn need_joining(crop_ranges: [CropRange]) -> Bool {
+  claim result
+    == not (neighbors_differ(crop_ranges) and every one in crop_ranges { one.sizes.is_visible() })
+
+  for at, one in crop_ranges {
+    if not one.sizes.is_visible() { return true }
+    if at > 0 and one.region == crop_ranges[at - 1].region { return true }
+  }
+
+  false
+}
+
+// Stretches each crop range up to the next wider one, and the narrowest down as well, so that they
+// cover the screens. Neighbors with the same region become one.
+fn joined(shown: [CropRange], layout: [Container], screens: Screens) -> List<CropRange> {
   proved require descend(shown, screens)
   claim result.size <= shown.size and (result.size == 0 or divide(result, screens))
   claim neighbors_differ(result) and (result.size < shown.size or neighbors_differ(shown))
-  claim every cut in result {
-    any part in shown { part.region == cut.region }
+  claim have_own_sizes(result, layout)
+  claim every after in result {
+    any one in shown { one.region == after.region }
   }
 
-  claim every part in shown {
-    any cut in result { cut.covers(part) }
+  claim every one in shown {
+    any after in result { after.covers(one) }
   }
 
-  var cuts = List<Cut>()
-  for at, cut in shown {
-    invariant are_unbroken(cuts, screens) and neighbors_differ(cuts)
-    invariant cuts.size < at or neighbors_differ(shown[..at])
-    invariant if at > 0 {
-      cuts[0].screens.max == screens.max
-        and cuts[cuts.size - 1].region == shown[at - 1].region
-        and cuts[cuts.size - 1].screens.min
-          == if at == shown.size { screens.min } else { shown[at - 1].screens.min }
+  var done = List<CropRange>()
+  for at, one in shown {
+    invariant are_unbroken(done, screens) and neighbors_differ(done)
+    invariant have_own_sizes(done, layout)
+    invariant done.size <= at
+    invariant done.size < at or neighbors_differ(shown[..min(at + 1, shown.size)])
+    invariant if done.last() is some(wider) {
+      done[0].screens.max == screens.max
+        and if at < shown.size {
+          wider.region != shown[at].region and shown[at].screens.max < wider.screens.min
+        } else {
+          wider.screens.min == screens.min
+        }
     }
 
-    invariant every part in shown[..at] {
-      any done in cuts { done.covers(part) }
+    // Each one so far is covered, or is waiting for a narrower neighbor with its region.
+    invariant every earlier in shown[..at] {
+      (any after in done { after.covers(earlier) })
+        or at < shown.size
+          and earlier.region == shown[at].region
+          and if done.last() is some(wider) { earlier.screens.max < wider.screens.min }
     }
 
-    min = if at == shown.size - 1 { screens.min } else { cut.screens.min }
-    if edit cuts.last() is some(wider) and wider.region == cut.region {
-      wider.screens.min = min
-    } else {
-      max = if at == 0 { screens.max } else { shown[at - 1].screens.min - 0.01 }
-      cuts.push(Cut { screens: Screens { min, max }, region: cut.region })
+    if shown.get(at + 1) is some(narrower) and narrower.region == one.region { continue }
+
+    stretched = Screens {
+      min: if at == shown.size - 1 { screens.min } else { one.screens.min },
+      max: if done.last() is some(wider) { wider.screens.min - 0.01 } else { screens.max },
     }
+
+    done.push(CropRange { screens: stretched, region: one.region, sizes: Sizes(layout, stretched) })
   }
 
-  cuts
+  done
 }
 
-// Whether the cuts are among the screens, widest first, with no overlap.
-spec fn descend(cuts: [Cut], screens: Screens) -> Bool {
-  every at, cut in cuts {
-    screens.has(cut.screens.min)
-      and screens.has(cut.screens.max)
-      and every earlier in 0..at { cut.screens.max < cuts[earlier].screens.min }
-  }
-}
-
-spec fn are_unbroken(cuts: [Cut], screens: Screens) -> Bool {
-  descend(cuts, screens) and every at in 1..cuts.size {
-    cuts[at].screens.max.units + 1 == cuts[at - 1].screens.min.units
+// Whether the crop ranges are among the screens, widest first, with no overlap.
+spec fn descend(crop_ranges: [CropRange], screens: Screens) -> Bool {
+  every at, one in crop_ranges {
+    screens.has(one.screens.min)
+      and screens.has(one.screens.max)
+      and every earlier in 0..at { one.screens.max < crop_ranges[earlier].screens.min }
   }
 }
 
-// Whether each of the screens, and no other, is in exactly one cut.
-pub spec fn divide(cuts: [Cut], screens: Screens) -> Bool {
-  cuts.size > 0
-    and cuts[0].screens.max == screens.max
-    and cuts[cuts.size - 1].screens.min == screens.min
-    and are_unbroken(cuts, screens)
-}
-
-spec fn are_inside(cuts: [Cut], image: Image) -> Bool {
-  every cut in cuts { cut.region.is_inside(image.width, image.height) }
-}
-
-spec fn neighbors_differ(cuts: [Cut]) -> Bool {
-  every at in 1..cuts.size { cuts[at].region != cuts[at - 1].region }
-}
-
-spec fn serve(cuts: [Cut], image: Image, screen: Px) -> Bool {
-  any cut in cuts {
-    cut.screens.has(screen) and image.asks_for(cut.region, screen)
+spec fn are_unbroken(crop_ranges: [CropRange], screens: Screens) -> Bool {
+  descend(crop_ranges, screens) and every at in 1..crop_ranges.size {
+    crop_ranges[at].screens.max.units + 1 == crop_ranges[at - 1].screens.min.units
   }
 }
 
-spec fn Cut.covers(self, part: Cut) -> Bool {
-  @region == part.region and @screens.min <= part.screens.min and part.screens.max <= @screens.max
+// Whether each of the screens, and no other, is in exactly one crop range.
+pub spec fn divide(crop_ranges: [CropRange], screens: Screens) -> Bool {
+  crop_ranges.size > 0
+    and crop_ranges[0].screens.max == screens.max
+    and crop_ranges[crop_ranges.size - 1].screens.min == screens.min
+    and are_unbroken(crop_ranges, screens)
 }
 
-proof fn kept_cuts_descend(cuts: [Cut], is_kept: fn(Cut) -> Bool, screens: Screens) {
-  require descend(cuts, screens)
-  claim descend(cuts.filter(is_kept), screens)
+spec fn are_inside(crop_ranges: [CropRange], image: Image) -> Bool {
+  every one in crop_ranges { one.region.is_inside(image.width, image.height) }
+}
+
+// Whether each has the sizes that it would if its screens were the supported ones.
+spec fn have_own_sizes(crop_ranges: [CropRange], layout: [Container]) -> Bool {
+  every one in crop_ranges {
+    one.sizes == Sizes(layout, one.screens) and one.sizes.follows(layout, one.screens)
+  }
+}
+
+spec fn neighbors_differ(crop_ranges: [CropRange]) -> Bool {
+  every at in 1..crop_ranges.size { crop_ranges[at].region != crop_ranges[at - 1].region }
+}
+
+spec fn serve(crop_ranges: [CropRange], image: Image, screen: Px) -> Bool {
+  any one in crop_ranges {
+    one.screens.has(screen) and image.asks_for(one.region, screen)
+  }
+}
+
+spec fn CropRange.covers(self, other: CropRange) -> Bool {
+  @region == other.region
+    and @screens.min <= other.screens.min
+    and other.screens.max <= @screens.max
+}
+
+proof fn kept_ones_descend(all: [CropRange], is_kept: fn(CropRange) -> Bool, screens: Screens) {
+  require descend(all, screens)
+  claim descend(all.filter(is_kept), screens)
 }

@@ -10,8 +10,8 @@ fn outline(
   screens: Screens = Screens {},
 ) -> List<(Px, Px, Int)> {
   image = Image { name: "harbor", width: 3000, height: 2000, alt: "", formats: [:jpeg], crops }
-  cuts_of(image, layout, screens)
-    .map(cut => (cut.screens.min, cut.screens.max, Int(cut.region.width)))
+  crop_ranges_of(image, layout, screens)
+    .map(one => (one.screens.min, one.screens.max, Int(one.region.width)))
 }
 
 const three = Crops(:ratio(1, 1)).from(1000, :ratio(1, 2)).from(600, :ratio(4, 5))
@@ -40,7 +40,11 @@ test "or else they join the nearest wider" {
   expect outline(three, [Container(:fixed(0)).from(600, :fill)])
     == [(1000, 3840, 1000), (320, 999.99, 1600)]
   expect outline(three, [Container(:fixed(0)).from(1000, :fill)]) == [(320, 3840, 1000)]
-  expect outline(three, [Container(:fixed(0))]).is_empty()
+}
+
+test "an image that's never visible has no crop range, however many crops it has" {
+  crops = each(three, Crops(:whole), Crops(:whole).from(600, :ratio(3, 2)))
+  expect outline(crops, [Container(:fixed(0))]).is_empty()
 }
 
 test "one screen that shows the image keeps its range" {

@@ -1,15 +1,12 @@
 // Gives each range of screens its own sizes and files.
 
 import ./crop { Region }
-import ./cuts { Cut, cuts_of }
+import ./cuts { CropRange, crop_ranges_of }
 import ./image { File, Image, Problem, is_in_order, is_inside_folder }
 import ./ladder { Ladder, Side, ideal_width }
-import ./layout { Container, Px, Screens, is_shown }
+import ./layout { Container, Screens }
 import ./length { Density }
 import ./sizes { Sizes }
-
-// Some screens that show one region of the source, and the widths that the markup declares on them.
-pub data CropRange { screens: Screens, region: Region, sizes: Sizes }
 
 // What the markup says of one range.
 pub data Offer {
@@ -25,10 +22,8 @@ pub fn offers_of(image: Image, layout: [Container], screens: Screens, ladder: La
   claim if succeeds { image.has_usable_crops() and result.size > 0 }
   claim if succeeds { is_inside_folder(image.name) and image.has_usable_formats() }
   claim if succeeds {
-    cuts = cuts_of(image, layout, screens)
-    result.size == cuts.size and every at, offer in result {
-      offer.range.screens == cuts[at].screens and offer.range.region == cuts[at].region
-    }
+    crop_ranges = crop_ranges_of(image, layout, screens)
+    result.size == crop_ranges.size and every at, offer in result { offer.range == crop_ranges[at] }
   }
 
   // A range is a picture of its own, as if its screens were the supported ones and its region were
@@ -39,75 +34,64 @@ pub fn offers_of(image: Image, layout: [Container], screens: Screens, ladder: La
         and offer.range.sizes.follows(layout, offer.range.screens)
         and offer.media == offer.range.screens.condition()
         and offer.sizes == offer.range.sizes.text()
-        and offer.has_files_of(
-          image,
-          widths_of(image, offer.range.region, offer.range.sizes, ladder),
-        )
+        and offer.has_files_of(image, widths_of(image, offer.range, ladder))
     }
-  }
-
-  claim every screen: Px {
-    if screens.has(screen) and is_shown(layout, screen) { never fails :never_visible }
   }
 
   image.check_crops()
-  cuts = cuts_of(image, layout, screens)
-
-  if cuts.is_empty() { fail :never_visible }
+  crop_ranges = crop_ranges_of(image, layout, screens)
+  if crop_ranges.is_empty() { fail :never_visible }
 
   var offers = List<Offer>()
-  for at, cut in cuts {
+  for at, crop_range in take crop_ranges {
     invariant offers.size == at and every done, offer in offers {
-      offer.range.screens == cuts[done].screens and offer.range.region == cuts[done].region
+      offer.range == crop_ranges_of(image, layout, screens)[done]
     }
 
-    offers.push(offer_of(image, layout, cut, ladder))
+    invariant at == 0 or is_inside_folder(image.name) and image.has_usable_formats()
+
+    offers.push(offer_of(image, crop_range, ladder))
   }
 
   offers
 }
 
-fn offer_of(image: Image, layout: [Container], cut: Cut, ladder: Ladder) -> Offer fails Problem {
-  spec ladder_widths = widths_of(image, cut.region, Sizes(layout, cut.screens), ladder)
+fn offer_of(image: Image, take range: CropRange, ladder: Ladder) -> Offer fails Problem {
+  proved require range.sizes.is_visible()
+  claim succeeds
+    == image.can_be_offered_at((old range).region, widest_needs(old range, ladder.densities))
+  claim never fails :never_visible
   claim if succeeds {
-    result.range.screens == cut.screens and result.range.region == cut.region
+    result.range == old range
+      and result.media == result.range.screens.condition()
+      and result.sizes == result.range.sizes.text()
+      and result.has_files_of(image, widths_of(image, result.range, ladder))
   }
 
-  claim if succeeds { result.range.sizes == Sizes(layout, cut.screens) }
-  claim if succeeds {
-    result.media == cut.screens.condition() and result.sizes == result.range.sizes.text()
-  }
-
-  claim if succeeds { result.has_files_of(image, ladder_widths) }
-  claim succeeds == can_offer(image, cut.region, Sizes(layout, cut.screens), ladder.densities)
-  claim (fails :never_visible) == (ladder_widths.size == 0)
-  claim if Sizes(layout, cut.screens).is_visible() { never fails :never_visible }
-  claim every screen: Px {
-    if cut.screens.has(screen) and is_shown(layout, screen) { never fails :never_visible }
-  }
-
-  sizes = Sizes(layout, cut.screens)
-  widths = widths_of(image, cut.region, sizes, ladder)
-  if widths.is_empty() { fail :never_visible }
-
-  files = image.files_of(cut.region, widths)
+  widths = widths_of(image, range, ladder)
+  files = image.files_of(range.region, widths)
   prove image.formats.size > 0 and image.formats.has(image.formats[0]) and widths.has(widths[0])
   prove files.size > 0
-  range = CropRange { screens: cut.screens, region: cut.region, sizes }
   Offer { media: range.screens.condition(), sizes: range.sizes.text(), range, files }
 }
 
 // Returns the widths of a range's files, which are the same in every format.
-pub fn widths_of(image: Image, region: Region, sizes: Sizes, ladder: Ladder) -> List<Side> {
-  claim (result.size > 0 and image.can_be_offered_at(region, result))
-    == can_offer(image, region, sizes, ladder.densities)
+pub fn widths_of(image: Image, range: CropRange, ladder: Ladder) -> List<Side> {
+  spec region = range.region
+  claim (result.size > 0) == range.sizes.is_visible()
+
+  // Rounding never takes a file past a format's limit.
+  claim if result.size > 0 {
+    image.can_be_offered_at(region, result)
+      == image.can_be_offered_at(region, widest_needs(range, ladder.densities))
+  }
 
   // Each is a multiple of the step, wherever it can be.
   claim every width in result {
     ladder.is_round_enough(width, region.width, image.max_file_width(region))
   }
 
-  ladder.widths_within(sizes, region.width, image.max_file_width(region))
+  ladder.widths_within(range.sizes, range.region.width, image.max_file_width(range.region))
 }
 
 // Returns the files once each, in the order that they're first offered. Two ranges share files when
@@ -129,21 +113,19 @@ pub fn distinct_files(take offers: List<Offer>) -> List<File> {
     }
   }
 
+  // One offer has no repeats, so this saves copying and hashing each of its files.
   if offers.size == 1 { return offers.remove(0).files }
   Set.of(offers.flat_map(offer => offer.files)).into_list()
 }
 
-// Whether there's no reason to refuse a range. That goes by what its screens need, and not by how
-// its files are rounded.
-pub spec fn can_offer(image: Image, region: Region, sizes: Sizes, densities: [Density]) -> Bool {
-  sizes.is_visible()
-    and is_inside_folder(image.name)
-    and image.has_usable_formats()
-    and every range in sizes.ranges {
-      every density in densities {
-        image.formats_hold(region, ideal_width(range, range.screens.max, density, region.width))
-      }
-    }
+// The file width that's needed under each condition of `sizes`, on its widest screen, at each
+// density.
+pub spec fn widest_needs(crop_range: CropRange, densities: [Density]) -> [Side] {
+  crop_range.sizes.ranges.flat_map(range => {
+    densities.map(density => {
+      Side(ideal_width(range, range.screens.max, density, crop_range.region.width))
+    })
+  })
 }
 
 // Whether the files are the range's region in each format at each of the widths, once each.
