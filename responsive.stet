@@ -14,6 +14,7 @@ import ./src/ladder
 import ./src/layout as layouts
 import ./src/length
 import ./src/ranges as ranging
+import ./src/region
 import ./src/sizes as sizing
 import ./src/tags
 
@@ -35,7 +36,7 @@ pub type Vw = length.Vw
 pub type Image = images.Image
 pub type Format = images.Format
 pub type File = images.File
-pub type Side = ladder.Side
+pub type Side = region.Side
 pub type Problem = images.Problem
 
 // The parts of the image to show.
@@ -44,8 +45,8 @@ pub type Crop = crop.Crop
 pub type RatioTerm = crop.RatioTerm
 pub type Rectangle = crop.Rectangle
 pub type Point = crop.Point
-pub type Region = crop.Region
-pub type Offset = crop.Offset
+pub type Region = region.Region
+pub type Offset = region.Offset
 pub type CropRange = cuts.CropRange
 
 // What a caller can adjust.

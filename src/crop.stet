@@ -1,6 +1,6 @@
 // Works out which region of a source a crop picks. All of these are in the source's pixels.
 
-import ./ladder { Side }
+import ./region { Offset, Region, Side }
 import ./stepped { Stepped }
 
 // One of the two numbers in a ratio.
@@ -17,12 +17,6 @@ pub type Crop =
 
 // An image's crop, which may change at breakpoints.
 pub type Crops = Stepped<Crop>
-
-// The pixels from a source's left or top edge.
-pub type Offset = Int where 0 <= it <= 0x7fff_ffff
-
-// A part of a source.
-pub data Region { left: Offset, top: Offset, width: Side, height: Side }
 
 // A point on an edge is inside.
 internal fn Point.is_inside(self, width: Side, height: Side) -> Bool {
@@ -78,10 +72,6 @@ fn centered(cut: Side, side: Side, focus: Int?) -> Offset {
 }
 
 // The rest is never built. It says what a crop means.
-
-pub spec fn Region.is_inside(self, width: Int, height: Int) -> Bool {
-  @left + @width <= width and @top + @height <= height
-}
 
 // Whether `region` is the one that this crop asks for.
 pub spec fn Crop.picks(self, region: Region, width: Int, height: Int, focus: Point?) -> Bool {

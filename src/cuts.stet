@@ -1,8 +1,8 @@
 // Divides the supported screens among an image's crops.
 
-import ./crop { Region }
 import ./image { Image }
 import ./layout { Container, Px, Screens, is_shown }
+import ./region { Region }
 import ./sizes { Sizes }
 
 // Some screens that show one region of the source, and the widths that the markup declares on them.

@@ -1,8 +1,8 @@
 // A source image, and the resized files that are made from it.
 
-import ./crop { Crop, Crops, Point, Rectangle, Region }
-import ./ladder { Side }
+import ./crop { Crop, Crops, Point, Rectangle }
 import ./layout { Px }
+import ./region { Region, Side }
 
 // A browser takes the first format that it can read, so the least widely read come first.
 // Every browser reads a universal one. `max_side` is the most pixels that a side can have, for the

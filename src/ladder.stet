@@ -3,10 +3,8 @@
 import ./curve { Range }
 import ./layout { Px }
 import ./length { Density, Length }
+import ./region { Side, longest_side }
 import ./sizes { Sizes }
-
-// The pixels along one side of an image. The limit is that of a PNG's header.
-pub type Side = Int where 1 <= it <= 0x7fff_ffff
 
 // The pixels between one round file width and the next.
 pub type WidthStep = Int where 1 <= it <= 10_000
@@ -170,7 +168,7 @@ fn Need.new(range: Range, density: Density, source_width: Side) -> Need {
 
 // Returns the greatest width up to `limit` that some screen needs.
 fn widest_need(needs: [Need], limit: Size) -> Side? {
-  require limit <= 0x7fff_ffff
+  require limit <= longest_side
   claim if result is some(width) {
     width <= limit and any need in needs { width <= need.most }
   }

@@ -1,11 +1,11 @@
 // Gives each range of screens its own sizes and files.
 
-import ./crop { Region }
 import ./cuts { CropRange, crop_ranges_of }
 import ./image { File, Image, Problem, is_in_order, is_inside_folder }
-import ./ladder { Ladder, Side, ideal_width }
+import ./ladder { Ladder, ideal_width }
 import ./layout { Container, Screens }
 import ./length { Density }
+import ./region { Side }
 import ./sizes { Sizes }
 
 // What the markup says of one range.

@@ -1,4 +1,4 @@
-import ./crop { Region }
+import ./region as regions { Region }
 
 const region = Region { left: 0, top: 0, width: 96, height: 48 }
 const logo = File { path: "logo-48.png", format: :png, width: 48, height: 24, region }
