@@ -6,9 +6,10 @@ import ./responsive {
   picture,
 }
 import ./src/element { a_picture_reads_back, reads_as_picture }
-import ./src/image { before_number, ends_like_a_region, is_in_order, is_inside_folder, label_of }
+import ./src/image { before_number, ends_like_a_region, is_in_order, label_of }
 import ./src/ladder { Ladder, is_taken }
 import ./src/layout { Exact, content_width, is_shown }
+import ./src/name { is_inside_folder }
 import ./src/ranges { Offer, offers_of, widths_of }
 import ./src/sizes { first_match }
 import ./src/tags { children, narrowest_children }

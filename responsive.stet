@@ -13,6 +13,7 @@ import ./src/image as images
 import ./src/ladder
 import ./src/layout as layouts
 import ./src/length
+import ./src/problem
 import ./src/ranges as ranging
 import ./src/region
 import ./src/sizes as sizing
@@ -37,7 +38,7 @@ pub type Image = images.Image
 pub type Format = images.Format
 pub type File = images.File
 pub type Side = region.Side
-pub type Problem = images.Problem
+pub type Problem = problem.Problem
 
 // The parts of the image to show.
 pub type Crops = crop.Crops

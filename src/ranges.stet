@@ -1,10 +1,12 @@
 // Gives each range of screens its own sizes and files.
 
 import ./cuts { CropRange, crop_ranges_of }
-import ./image { File, Image, Problem, is_in_order, is_inside_folder }
+import ./image { File, Image, is_in_order }
 import ./ladder { Ladder, ideal_width }
 import ./layout { Container, Screens }
 import ./length { Density }
+import ./name { is_inside_folder }
+import ./problem { Problem }
 import ./region { Side }
 import ./sizes { Sizes }
 
