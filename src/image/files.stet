@@ -6,27 +6,23 @@ part of image
 pub data File { path: Text, format: Format, width: Side, height: Side, region: Region }
 
 // Returns a file of the whole source for each format and width, in the order that they're offered.
+// It ignores the image's crops and focus, and doesn't check them.
 pub fn Image.files(self, widths: [Side]) -> List<File> fails Problem {
   require every width in widths { width <= @width }
   claim if succeeds {
-    every file in result { file.width <= @width and file.height <= @height }
-  }
-
-  claim succeeds == @can_be_offered_at(@whole_source(), widths)
-  claim never fails :never_visible
-  claim if succeeds { @is_offered_at(widths, result) }
-  claim if succeeds {
     every file in result {
-      file.region == @whole_source() and @is_resized_to(file) and widths.has(file.width)
+      file.region == @whole_source() and file.width <= @width and file.height <= @height
     }
   }
 
-  claim if succeeds and is_ascending(widths) { is_in_order(result) }
+  // It answers as `files_of` does, so that function's claims hold of it too.
+  claim if @files_of(@whole_source(), widths) returns files { succeeds and result == files }
+  claim if @files_of(@whole_source(), widths) fails problem { fails same and same == problem }
 
   @files_of(@whole_source(), widths)
 }
 
-// The same, for one region of the source.
+// Returns a file of one region for each format and width, in the order that they're offered.
 internal fn Image.files_of(self, region: Region, widths: [Side]) -> List<File> fails Problem {
   require every width in widths { width <= region.width }
   claim if succeeds {
