@@ -10,18 +10,18 @@ import ./src/image { before_number, ends_like_a_region, is_in_order, label_of }
 import ./src/ladder { Ladder, is_taken }
 import ./src/layout { Exact, content_width, is_shown }
 import ./src/name { is_inside_folder }
-import ./src/ranges { Offer, offers_of, widths_of }
+import ./src/offers as ranges { Offer, offers_of, widths_of }
 import ./src/sizes { first_match }
 import ./src/tags { children, narrowest_children }
 
-// The position of the range whose elements a browser chooses among: the first whose media matches,
+// The position of the offer whose elements a browser chooses among: the first whose media matches,
 // or else the last, which has none.
 spec fn taken_offer(offers: [Offer], screen: Px) -> Int {
-  offers[..max(0, offers.size - 1)].find_where(offer => offer.range.screens.min <= screen)
+  offers[..max(0, offers.size - 1)].find_where(offer => offer.crop_range.screens.min <= screen)
     else offers.size - 1
 }
 
-// A browser goes by the one range that has its screen.
+// A browser goes by the one crop range that has its screen.
 pub proof fn a_browser_finds_its_range(
   image: Image,
   layout: [Container],
@@ -32,13 +32,13 @@ pub proof fn a_browser_finds_its_range(
 
   claim if offers_of(image, layout, options.screens, options.ladder) returns offers {
     0 <= taken_offer(offers, screen) < offers.size and every at, offer in offers {
-      offer.range.screens.has(screen) == (at == taken_offer(offers, screen))
+      offer.crop_range.screens.has(screen) == (at == taken_offer(offers, screen))
     }
   }
 }
 
-// Whichever of the formats a browser reads, its range has a file for it, so it never goes on to
-// another. Every file there is of the crop that was asked for.
+// Whichever of the formats a browser reads, its crop range has a file for it, so it never goes on
+// to another. Every file there is of the crop that was asked for.
 pub proof fn a_browser_takes_the_right_crop(
   image: Image,
   layout: [Container],
@@ -57,14 +57,14 @@ pub proof fn a_browser_takes_the_right_crop(
   a_browser_finds_its_range(image, layout, options, screen)
   if offers_of(image, layout, options.screens, options.ladder) returns offers {
     offer = offers[taken_offer(offers, screen)]
-    widths = widths_of(image, offer.range, options.ladder)
+    widths = widths_of(image, offer.crop_range, options.ladder)
     prove offer.has_files_of(image, widths) and widths.has(offer.files[0].width)
-    prove image.asks_for(offer.range.region, screen)
+    prove image.asks_for(offer.crop_range.region, screen)
   }
 }
 
-// A browser finds its range and its condition, and then chooses among the files of one format. The
-// width that it reads is the layout's, and whichever file it takes is sharp and not wasteful.
+// A browser finds its crop range and its condition, and then chooses among the files of one format.
+// The width that it reads is the layout's, and whichever file it takes is sharp and not wasteful.
 pub proof fn a_browser_takes_a_suitable_file(
   image: Image,
   layout: [Container],
@@ -76,10 +76,10 @@ pub proof fn a_browser_takes_a_suitable_file(
 
   claim if offers_of(image, layout, options.screens, options.ladder) returns offers {
     offer = offers[taken_offer(offers, screen)]
-    offer.range.sizes.follows(layout, offer.range.screens)
-      and first_match(offer.range.sizes.ranges, screen) is some(at)
+    offer.crop_range.sizes.follows(layout, offer.crop_range.screens)
+      and first_match(offer.crop_range.sizes.ranges, screen) is some(at)
       and every file in offer.files {
-        declared = offer.range.sizes.ranges[at].width
+        declared = offer.crop_range.sizes.ranges[at].width
         choices = widths_in(offer.files, file.format)
         if is_taken(file.width, choices, declared, screen, density) {
           options.ladder.suits(file.width, declared, screen, density, file.region.width)
@@ -90,9 +90,9 @@ pub proof fn a_browser_takes_a_suitable_file(
   a_browser_finds_its_range(image, layout, options, screen)
   if offers_of(image, layout, options.screens, options.ladder) returns offers {
     offer = offers[taken_offer(offers, screen)]
-    sizes = offer.range.sizes
-    widths = widths_of(image, offer.range, options.ladder)
-    prove offer.range.screens.has(screen) and offer.has_files_of(image, widths)
+    sizes = offer.crop_range.sizes
+    widths = widths_of(image, offer.crop_range, options.ladder)
+    prove offer.crop_range.screens.has(screen) and offer.has_files_of(image, widths)
 
     // Every format has the whole ladder, so a browser chooses as it would from the ladder itself.
     prove every file in offer.files {
@@ -111,7 +111,7 @@ pub proof fn a_browser_takes_a_suitable_file(
 
       prove every width in widths {
         if is_taken(width, widths, declared, screen, density) {
-          options.ladder.suits(width, declared, screen, density, offer.range.region.width)
+          options.ladder.suits(width, declared, screen, density, offer.crop_range.region.width)
         }
       }
     }
@@ -141,20 +141,20 @@ pub proof fn a_visible_image_gets_files(
   claim not picture(image, layout, options) fails :never_visible
 }
 
-// With no crops there's one range, of the whole source, and its files are the picture's.
+// With no crops there's one crop range, of the whole source, and its files are the picture's.
 pub proof fn no_crops_give_one_range(image: Image, layout: [Container], options: Options) {
   require image.crops == Crops(:whole)
 
   claim if picture(image, layout, options) returns found {
     offers_of(image, layout, options.screens, options.ladder) is [only]
-      and only.range.screens == options.screens
-      and only.range.region == image.whole_source()
-      and only.range.sizes == found.sizes
+      and only.crop_range.screens == options.screens
+      and only.crop_range.region == image.whole_source()
+      and only.crop_range.sizes == found.sizes
       and only.files == found.files
   }
 }
 
-// The step changes no sizes, no range's screens and no region, in the result or in the markup.
+// The step changes no sizes, no crop range's screens and no region, in the result or in the markup.
 pub proof fn a_step_changes_only_files(
   image: Image,
   layout: [Container],
@@ -169,7 +169,9 @@ pub proof fn a_step_changes_only_files(
   claim if offers_of(image, layout, options.screens, options.ladder) returns a
       and offers_of(image, layout, stepped.screens, stepped.ladder) returns b {
     a.size == b.size and every at, offer in a {
-      offer.range == b[at].range and offer.media == b[at].media and offer.sizes == b[at].sizes
+      offer.crop_range == b[at].crop_range
+        and offer.media_text == b[at].media_text
+        and offer.sizes_text == b[at].sizes_text
     }
   }
 }
@@ -197,17 +199,17 @@ pub proof fn no_text_breaks_the_markup(image: Image, layout: [Container], option
   }
 }
 
-// No range is hidden behind a wider one: a browser takes each on its narrowest screen.
+// No crop range is hidden behind a wider one: a browser takes each on its narrowest screen.
 pub proof fn every_range_gets_its_turn(image: Image, layout: [Container], options: Options) {
   claim if offers_of(image, layout, options.screens, options.ladder) returns offers {
     every at, offer in offers {
-      options.screens.has(offer.range.screens.min)
-        and taken_offer(offers, offer.range.screens.min) == at
+      options.screens.has(offer.crop_range.screens.min)
+        and taken_offer(offers, offer.crop_range.screens.min) == at
     }
   }
 }
 
-// Each element offers one run of a range's files. In a range, every file is offered once, and no
+// Each element has one run of an offer's files. In an offer, every file is given once, and no
 // element is hidden behind one of the same format or one that every browser reads. The one <img>
 // comes last.
 pub proof fn every_element_gets_its_turn(image: Image, layout: [Container], options: Options) {

@@ -2,19 +2,24 @@
 //
 // Describe the layout as a list of containers, outermost first, and pass it to `picture`. That
 // returns the markup, and the resized files that it refers to. Producing those is up to the caller.
+//
+// Three types divide up the screens, and the comments keep their names apart:
+// - A range (`Range`) is the screens under one condition of a `sizes` attribute.
+// - A crop range (`CropRange`) is the screens that show one region of the source.
+// - An offer (`Offer`, in src/offers.stet) is a crop range with its files and attributes.
 
 pub module
 
 import ./src/crop
+import ./src/crop_ranges { crop_ranges_of }
 import ./src/curve
-import ./src/cuts { crop_ranges_of }
 import ./src/element { written_picture }
 import ./src/image as images
 import ./src/ladder
 import ./src/layout as layouts
 import ./src/length
+import ./src/offers { distinct_files, offers_of, widest_needs }
 import ./src/problem
-import ./src/ranges as ranging
 import ./src/region
 import ./src/sizes as sizing
 import ./src/tags
@@ -48,7 +53,7 @@ pub type Rectangle = crop.Rectangle
 pub type Point = crop.Point
 pub type Region = region.Region
 pub type Offset = region.Offset
-pub type CropRange = cuts.CropRange
+pub type CropRange = crop_ranges.CropRange
 
 // What a caller can adjust.
 pub type Options = tags.Options
@@ -73,10 +78,10 @@ pub fn picture(image: Image, layout: [Container], options: Options = Options {})
   }
 
   // The result is made from the offers, and from all that the caller asked for.
-  claim if ranging.offers_of(image, layout, options.screens, options.ladder) returns found {
+  claim if offers_of(image, layout, options.screens, options.ladder) returns found {
     succeeds
-      and result.ranges == found.map(offer => offer.range)
-      and result.files == ranging.distinct_files(found)
+      and result.ranges == found.map(offer => offer.crop_range)
+      and result.files == distinct_files(found)
       and result.markup == written_picture(tags.children(found, image.alt, options))
   }
 
@@ -86,7 +91,7 @@ pub fn picture(image: Image, layout: [Container], options: Options = Options {})
   claim if image.has_usable_crops() {
     shown = crop_ranges_of(image, layout, options.screens)
     are_offerable = every one in shown {
-      image.can_be_offered_at(one.region, ranging.widest_needs(one, options.ladder.densities))
+      image.can_be_offered_at(one.region, widest_needs(one, options.ladder.densities))
     }
 
     // The laws in proved.stet can only use `shown` if they know that its call returns.
@@ -97,20 +102,20 @@ pub fn picture(image: Image, layout: [Container], options: Options = Options {})
     fails and not fails :never_visible
   }
 
-  offers = ranging.offers_of(image, layout, options.screens, options.ladder)
+  offers = offers_of(image, layout, options.screens, options.ladder)
 
   // A file fits the source because it fits its region, which lies inside the source.
   prove every offer in offers {
-    offer.range.region.is_inside(image.width, image.height)
+    offer.crop_range.region.is_inside(image.width, image.height)
       and every file in offer.files { file.width <= image.width and file.height <= image.height }
   }
 
   markup = tags.picture_element(offers, image.alt, options)
-  ranges = offers.map(offer => offer.range)
+  ranges = offers.map(offer => offer.crop_range)
 
   // A lone crop range has all of the screens, so this saves working out the same sizes again.
   sizes = if ranges is [only] { only.sizes } else { Sizes(layout, options.screens) }
-  Picture { markup, files: ranging.distinct_files(offers), sizes, ranges }
+  Picture { markup, files: distinct_files(offers), sizes, ranges }
 }
 
 // Returns the rule for content that covers `span` of a grid's `count` equal columns.

@@ -311,7 +311,7 @@ test "a rectangle's files are no wider than it is, and it has to be inside the s
     and refused == outside
 }
 
-test "each range has its own sizes and widths" {
+test "each crop range has its own sizes and widths" {
   found = picture(Image { ..harbor, crops: Crops(:ratio(1, 1)).from(800, :ratio(16, 9)) }, cards)
   [_, source, img] = start_tags(found.markup) else panic("there are two elements")
   expect source.get("media") == "(min-width: 800px)" and source.get("height") == "513"
@@ -399,7 +399,7 @@ test "with a step, two thumbnails have the same files and their own sizes" {
   expect value_of(start_tags(found.markup)[1], "sizes") == "{width}px"
 }
 
-test "each range of a cropped hero rounds its own files" {
+test "each crop range of a hero rounds its own files" {
   hero = Image { ..harbor, crops: Crops(:ratio(4, 5)).from(768, :whole) }
   found = picture(hero, [], Options { ladder: Ladder { spare_percent: 100, step: 100 } })
   expect found.markup == """
@@ -467,7 +467,7 @@ test "a hero for wide screens offers phones a file of one pixel" {
   expect img.get("src") == "/harbor-3000.jpg"
 }
 
-test "only the range with hidden screens offers a file for them" {
+test "only the crop range with hidden screens offers a file for them" {
   image = Image { ..harbor, crops: Crops(:ratio(1, 1)).from(600, :whole) }
   found = picture(image, [Container(:fixed(300)).from(1000, :fixed(0))])
   [_, source, img] = start_tags(found.markup) else panic("there are two elements")
@@ -586,7 +586,8 @@ test "whichever format a browser reads, it gets a sharp file of the crop that wa
   expect reached.size == elements.size
 }
 
-// Follows the rules for ranges one at a time. Returns each one's narrowest screen, narrowest first.
+// Follows the rules for crop ranges one at a time. Returns each one's narrowest screen, narrowest
+// first.
 fn modeled_ranges(
   page: [Element],
   photo: Photo,
@@ -612,7 +613,7 @@ fn modeled_ranges(
   ranges
 }
 
-test "the ranges are the model's, and each is like a picture of its own" (
+test "the crop ranges are the model's, and each is like a picture of its own" (
   page: List<Element>,
   photo: Photo,
   narrowest: Extent,

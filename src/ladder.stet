@@ -16,7 +16,7 @@ pub data Ladder {
   step: WidthStep = 1,                // what widths are multiples of, wherever they can be
 } where densities.size > 0
 
-// The file widths that a range of screens would ideally have, at one density. A screen that hides
+// The file widths that a range would ideally have, at one density. A screen that hides
 // the image may still fetch a file, so it needs one pixel.
 data Need { least: Side, most: Side }
 

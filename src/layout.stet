@@ -35,7 +35,7 @@ pub type Rule =
 // One box around the image, whose rule may change at breakpoints.
 pub type Container = Stepped<Rule>
 
-// A range of screen widths, which includes both ends.
+// The screen widths from `min` to `max`, including both.
 pub data Screens { min: Px = 320, max: Px = 3840 } where min <= max
 
 pub fn Screens.has(self, screen: Px) -> Bool { @min <= screen <= @max }

@@ -10,7 +10,7 @@ import ./element {
 import ./image { File }
 import ./ladder { Ladder }
 import ./layout { Screens }
-import ./ranges { Offer }
+import ./offers as ranges { Offer }
 
 // When a browser fetches the image. `priority` is for the main image at the top of a page.
 pub type Loading = lazy | eager | priority
@@ -57,8 +57,8 @@ pub fn picture_element(offers: [Offer], alt: Str, options: Options) -> Text {
 fn add_wider_elements(edit markup: Text, offer: Offer, base_url: Str) {
   claim markup == old markup + written_elements(wider_children(offer, base_url))
 
-  media_attribute = attribute("media", offer.media)
-  sizes_attribute = attribute("sizes", offer.sizes)
+  media_attribute = attribute("media", offer.media_text)
+  sizes_attribute = attribute("sizes", offer.sizes_text)
   spec expected = wider_children(offer, base_url)
   for at, group in offer.files.chunks_by(file => file.format) {
     invariant markup == old markup + written_elements(expected[..at])
@@ -66,7 +66,7 @@ fn add_wider_elements(edit markup: Text, offer: Offer, base_url: Str) {
     widest = group[group.size - 1]
     conditions = media_attribute + attribute("type", group[0].format.media_type)
     choices = attribute("srcset", srcset(group, base_url)) + sizes_attribute
-    prove expected[at] == wider_child(group, offer.media, offer.sizes, base_url)
+    prove expected[at] == wider_child(group, offer.media_text, offer.sizes_text, base_url)
     prove written_attributes(expected[at].attributes)
       == conditions + choices + written_attributes(room(widest))
     markup.add("  <source{conditions}{choices}{room_attributes(widest)}>\n")
@@ -79,7 +79,7 @@ fn add_narrowest_elements(edit markup: Text, offer: Offer, alt: Str, options: Op
   claim markup == old markup + written_elements(narrowest_children(offer, alt, options))
 
   fallback = offer.files[offer.files.size - 1]
-  sizes_attribute = attribute("sizes", offer.sizes)
+  sizes_attribute = attribute("sizes", offer.sizes_text)
   spec expected = narrowest_children(offer, alt, options)
   for at, group in offer.files.chunks_by(file => file.format) {
     invariant markup == old markup + written_elements(expected[..at])
@@ -142,7 +142,7 @@ fn url(file: File, base_url: Str) -> Text {
 
 // The rest is never built. It says what the markup has to hold.
 
-// The elements inside the <picture>. Each range has one for each run of files of the same format.
+// The elements inside the <picture>. Each offer has one for each run of files of the same format.
 pub spec fn children(offers: [Offer], alt: [u8], options: Options) -> [Element] {
   claim every element in result { element.is_well_named() }
 
@@ -163,7 +163,7 @@ spec fn wider_children(offer: Offer, base_url: [u8]) -> [Element] {
 
   offer.files
     .chunks_by(file => file.format)
-    .map(group => wider_child(group, offer.media, offer.sizes, base_url))
+    .map(group => wider_child(group, offer.media_text, offer.sizes_text, base_url))
 }
 
 spec fn wider_child(group: [File], media: [u8], sizes: [u8], base_url: [u8]) -> Element {
@@ -186,7 +186,7 @@ pub spec fn narrowest_children(offer: Offer, alt: [u8], options: Options) -> [El
   fallback = offer.files.last() else return []
   offer.files
     .chunks_by(file => file.format)
-    .map(group => child(group, fallback, offer.sizes, alt, options))
+    .map(group => child(group, fallback, offer.sizes_text, alt, options))
 }
 
 spec fn child(group: [File], fallback: File, sizes: [u8], alt: [u8], options: Options) -> Element {

@@ -12,7 +12,7 @@ pub data CropRange { screens: Screens, region: Region, sizes: Sizes }
 // image, so there are none if it's never visible.
 pub fn crop_ranges_of(image: Image, layout: [Container], screens: Screens) -> List<CropRange> {
   proved require image.has_usable_crops()
-  claim result.size == 0 or divide(result, screens)
+  claim result.size == 0 or cover_exactly(result, screens)
   claim are_inside(result, image) and neighbors_differ(result)
   claim have_own_sizes(result, layout) and every one in result { one.sizes.is_visible() }
 
@@ -32,7 +32,7 @@ pub fn crop_ranges_of(image: Image, layout: [Container], screens: Screens) -> Li
   var crop_ranges = split_at_breakpoints(image, layout, screens)
   while need_joining(crop_ranges) {
     decreases crop_ranges.size
-    invariant crop_ranges.size == 0 or divide(crop_ranges, screens)
+    invariant crop_ranges.size == 0 or cover_exactly(crop_ranges, screens)
     invariant are_inside(crop_ranges, image) and have_own_sizes(crop_ranges, layout)
     invariant every screen: Px {
       if screens.has(screen) and is_shown(layout, screen) { serve(crop_ranges, image, screen) }
@@ -65,7 +65,9 @@ pub fn crop_ranges_of(image: Image, layout: [Container], screens: Screens) -> Li
 // Returns a crop range for each crop that one of the screens reaches, widest first.
 fn split_at_breakpoints(image: Image, layout: [Container], screens: Screens) -> List<CropRange> {
   proved require image.has_usable_crops()
-  claim divide(result, screens) and are_inside(result, image) and have_own_sizes(result, layout)
+  claim cover_exactly(result, screens)
+    and are_inside(result, image)
+    and have_own_sizes(result, layout)
   claim every screen: Px {
     if screens.has(screen) { serve(result, image, screen) }
   }
@@ -123,7 +125,7 @@ fn need_joining(crop_ranges: [CropRange]) -> Bool {
 // cover the screens. Neighbors with the same region become one.
 fn joined(shown: [CropRange], layout: [Container], screens: Screens) -> List<CropRange> {
   proved require descend(shown, screens)
-  claim result.size <= shown.size and (result.size == 0 or divide(result, screens))
+  claim result.size <= shown.size and (result.size == 0 or cover_exactly(result, screens))
   claim neighbors_differ(result) and (result.size < shown.size or neighbors_differ(shown))
   claim have_own_sizes(result, layout)
   claim every after in result {
@@ -186,7 +188,7 @@ spec fn are_unbroken(crop_ranges: [CropRange], screens: Screens) -> Bool {
 }
 
 // Whether each of the screens, and no other, is in exactly one crop range.
-pub spec fn divide(crop_ranges: [CropRange], screens: Screens) -> Bool {
+pub spec fn cover_exactly(crop_ranges: [CropRange], screens: Screens) -> Bool {
   crop_ranges.size > 0
     and crop_ranges[0].screens.max == screens.max
     and crop_ranges[crop_ranges.size - 1].screens.min == screens.min

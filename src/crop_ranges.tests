@@ -3,7 +3,8 @@ import ./layout { Columns, Px }
 
 const fixed: List<Container> = [Container(:fixed(100))]
 
-// Returns each range's screens, and its region's width: 2000 for 1:1, 1600 for 4:5, 1000 for 1:2.
+// Returns each crop range's screens, and its region's width: 2000 for 1:1, 1600 for 4:5, 1000 for
+// 1:2.
 fn outline(
   crops: Crops,
   layout: [Container] = fixed,
@@ -30,7 +31,7 @@ test "neighbors with the same region are one, however it's described" {
   expect outline(Crops(:whole).from(600, :ratio(3, 2))) == [(320, 3840, 3000)]
 }
 
-test "hidden screens join the nearest narrower range that shows the image" {
+test "hidden screens join the nearest narrower crop range that shows the image" {
   expect outline(three, [Container(:fixed(100)).from(600, :fixed(0)).from(1000, :fill)])
     == [(1000, 3840, 1000), (320, 999.99, 2000)]
   expect outline(three, [Container(:fixed(100)).from(600, :fixed(0))]) == [(320, 3840, 2000)]
@@ -47,18 +48,18 @@ test "an image that's never visible has no crop range, however many crops it has
   expect outline(crops, [Container(:fixed(0))]).is_empty()
 }
 
-test "one screen that shows the image keeps its range" {
+test "one screen that shows the image keeps its crop range" {
   expect outline(three, [Container(:fixed(0)).from(599.99, :fixed(0.01))]).size == 3
   expect outline(three, [Container(:beside(599.98))]).size == 3
   expect outline(three, [Container(:beside(599.99))]).size == 2
 }
 
-test "the same region on both sides of a hidden range is one range" {
+test "the same region on both sides of a hidden crop range is one crop range" {
   layout = [Container(:fixed(100)).from(600, :fixed(0)).from(1000, :fill)]
   expect outline(three.from(1000, :ratio(1, 1)), layout) == [(320, 3840, 2000)]
 }
 
-test "a hidden range joins the narrower one, even if the wider has its region" {
+test "a hidden crop range joins the narrower one, even if the wider has its region" {
   layout = [Container(:fixed(100)).from(600, :fixed(0)).from(1000, :fill)]
   expect outline(three.from(1000, :ratio(4, 5)), layout)
     == [(1000, 3840, 1600), (320, 999.99, 2000)]
