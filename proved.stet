@@ -8,7 +8,7 @@ import ./responsive {
 import ./src/element { a_picture_reads_back, reads_as_picture }
 import ./src/image { before_number, ends_like_a_region, is_in_order, label_of }
 import ./src/ladder { Ladder, is_taken }
-import ./src/layout { Exact, content_width, is_shown }
+import ./src/layout { Exact, content_width, is_at_least_a_pixel_wide }
 import ./src/name { is_inside_folder }
 import ./src/offers as ranges { Offer, offers_of, widths_of }
 import ./src/sizes { first_match }
@@ -45,7 +45,7 @@ pub proof fn a_browser_takes_the_right_crop(
   options: Options,
   screen: Px,
 ) {
-  require options.screens.has(screen), is_shown(layout, screen)
+  require options.screens.has(screen), is_at_least_a_pixel_wide(layout, screen)
 
   claim if offers_of(image, layout, options.screens, options.ladder) returns offers {
     files = offers[taken_offer(offers, screen)].files
@@ -136,7 +136,7 @@ pub proof fn a_visible_image_gets_files(
   options: Options,
   screen: Px,
 ) {
-  require options.screens.has(screen), is_shown(layout, screen)
+  require options.screens.has(screen), is_at_least_a_pixel_wide(layout, screen)
 
   claim not picture(image, layout, options) fails :never_visible
 }

@@ -1,7 +1,7 @@
 // Works out which region of a source a crop picks. All of these are in the source's pixels.
 
 import ./region { Offset, Region, Side }
-import ./stepped { Stepped }
+import ./by_screen { ByScreen }
 
 // One of the two numbers in a ratio.
 pub type RatioTerm = Int where 1 <= it <= 10_000
@@ -16,7 +16,7 @@ pub type Crop =
   | rectangle(Rectangle)
 
 // An image's crop, which may change at breakpoints.
-pub type Crops = Stepped<Crop>
+pub type Crops = ByScreen<Crop>
 
 // A point on an edge is inside.
 internal fn Point.is_inside(self, width: Side, height: Side) -> Bool {
@@ -48,13 +48,13 @@ internal fn Crop.region(self, width: Side, height: Side, focus: Point?) -> Regio
     }
     :ratio(across, down) => {
       is_wider = width * down >= height * across
-      cut_width = if is_wider { scaled(height, across, down) } else { width }
-      cut_height = if is_wider { height } else { scaled(width, down, across) }
+      region_width = if is_wider { scaled(height, across, down) } else { width }
+      region_height = if is_wider { height } else { scaled(width, down, across) }
       Region {
-        left: centered(cut_width, width, focus?.x),
-        top: centered(cut_height, height, focus?.y),
-        width: cut_width,
-        height: cut_height,
+        left: centered(region_width, width, focus?.x),
+        top: centered(region_height, height, focus?.y),
+        width: region_width,
+        height: region_height,
       }
     }
   }
@@ -64,11 +64,11 @@ fn scaled(side: Side, part: RatioTerm, whole: RatioTerm) -> Int {
   max(1, (side * part + whole / 2) / whole)
 }
 
-// Returns where a cut starts along one side of the source.
-fn centered(cut: Side, side: Side, focus: Int?) -> Offset {
+// Returns where a region of this length starts along one side of the source.
+fn centered(length: Side, side: Side, focus: Int?) -> Offset {
   // The exact center may be half a pixel, so this counts in halves.
   center = if focus is some(at) { 2 * at } else { side }
-  (center - cut).floor_div(2).clamp(0, side - cut)
+  (center - length).floor_div(2).clamp(0, side - length)
 }
 
 // The rest is never built. It says what a crop means.
@@ -102,8 +102,9 @@ spec fn is_nearest(pixels: Int, numerator: Int, denominator: Int) -> Bool {
     and (pixels == 1 or (2 * pixels - 1) * denominator <= 2 * numerator)
 }
 
-// Whether a cut's middle is on the focus or half a pixel before it, unless an edge is in the way.
-spec fn is_centered(start: Int, cut: Int, side: Int, focus: Int?) -> Bool {
-  halves_past = 2 * start + cut - if focus is some(at) { 2 * at } else { side }
-  (halves_past <= 0 or start == 0) and (halves_past >= -1 or start + cut == side)
+// Whether a region's middle is on the focus or half a pixel before it, unless an edge is in the
+// way.
+spec fn is_centered(start: Int, length: Int, side: Int, focus: Int?) -> Bool {
+  halves_past = 2 * start + length - if focus is some(at) { 2 * at } else { side }
+  (halves_past <= 0 or start == 0) and (halves_past >= -1 or start + length == side)
 }

@@ -1,7 +1,7 @@
 // Divides the supported screens among an image's crops.
 
 import ./image { Image }
-import ./layout { Container, Px, Screens, is_shown }
+import ./layout { Container, Px, Screens, is_at_least_a_pixel_wide }
 import ./region { Region }
 import ./sizes { Sizes }
 
@@ -14,16 +14,18 @@ pub fn crop_ranges_of(image: Image, layout: [Container], screens: Screens) -> Li
   proved require image.has_usable_crops()
   claim result.size == 0 or cover_exactly(result, screens)
   claim are_inside(result, image) and neighbors_differ(result)
-  claim have_own_sizes(result, layout) and every one in result { one.sizes.is_visible() }
+  claim have_own_sizes(result, layout) and every one in result { one.sizes.is_ever_above_zero() }
 
   // A screen that shows the image is in a crop range with the region that was asked for there.
   claim every screen: Px {
-    if screens.has(screen) and is_shown(layout, screen) { serve(result, image, screen) }
+    if screens.has(screen) and is_at_least_a_pixel_wide(layout, screen) {
+      serve(result, image, screen)
+    }
   }
 
   // With no breakpoint among the screens there's one crop range, unless none shows the image.
   claim if image.crops.is_steady(screens) {
-    result.size == (if Sizes(layout, screens).is_visible() { 1 } else { 0 })
+    result.size == (if Sizes(layout, screens).is_ever_above_zero() { 1 } else { 0 })
       and every one in result { image.asks_for(one.region, screens.min) }
   }
 
@@ -35,27 +37,34 @@ pub fn crop_ranges_of(image: Image, layout: [Container], screens: Screens) -> Li
     invariant crop_ranges.size == 0 or cover_exactly(crop_ranges, screens)
     invariant are_inside(crop_ranges, image) and have_own_sizes(crop_ranges, layout)
     invariant every screen: Px {
-      if screens.has(screen) and is_shown(layout, screen) { serve(crop_ranges, image, screen) }
+      if screens.has(screen) and is_at_least_a_pixel_wide(layout, screen) {
+        serve(crop_ranges, image, screen)
+      }
     }
 
     invariant if image.crops.is_steady(screens) {
-      (crop_ranges.size == 1 or crop_ranges.size == 0 and not Sizes(layout, screens).is_visible())
+      (crop_ranges.size == 1
+          or crop_ranges.size == 0 and not Sizes(layout, screens).is_ever_above_zero())
         and every one in crop_ranges { image.asks_for(one.region, screens.min) }
     }
 
-    shown = crop_ranges.filter(one => one.sizes.is_visible())
+    shown = crop_ranges.filter(one => one.sizes.is_ever_above_zero())
     prove every one in crop_ranges {
       every screen: Px {
-        if one.screens.has(screen) and is_shown(layout, screen) { one.sizes.is_visible() }
+        if one.screens.has(screen) and is_at_least_a_pixel_wide(layout, screen) {
+          one.sizes.is_ever_above_zero()
+        }
       }
     }
 
     prove every screen: Px {
-      if screens.has(screen) and is_shown(layout, screen) { serve(shown, image, screen) }
+      if screens.has(screen) and is_at_least_a_pixel_wide(layout, screen) {
+        serve(shown, image, screen)
+      }
     }
 
     // The prover takes most of a minute to see this by itself.
-    proof kept_ones_descend(crop_ranges, one => one.sizes.is_visible(), screens)
+    proof kept_ones_descend(crop_ranges, one => one.sizes.is_ever_above_zero(), screens)
     crop_ranges = joined(shown, layout, screens)
   }
 
@@ -111,10 +120,11 @@ fn first_crop_range(image: Image, layout: [Container], screens: Screens) -> Crop
 // Whether some crop range never shows the image, or has the same region as its neighbor.
 fn need_joining(crop_ranges: [CropRange]) -> Bool {
   claim result
-    == not (neighbors_differ(crop_ranges) and every one in crop_ranges { one.sizes.is_visible() })
+    == not (neighbors_differ(crop_ranges)
+      and every one in crop_ranges { one.sizes.is_ever_above_zero() })
 
   for at, one in crop_ranges {
-    if not one.sizes.is_visible() { return true }
+    if not one.sizes.is_ever_above_zero() { return true }
     if at > 0 and one.region == crop_ranges[at - 1].region { return true }
   }
 

@@ -68,7 +68,7 @@ test "a hidden crop range joins the narrower one, even if the wider has its regi
 test "a sliver that's rounded away when hidden screens join it is left out too" {
   layout = [Container(:beside(30_000)), Container(:columns(Columns { count: 3 }))]
   crops = Crops(:whole).from(30_000.02, :ratio(1, 1)).from(30_000.03, :ratio(4, 5))
-  expect Sizes(layout, Screens { min: 30_000.02, max: 30_000.02 }).is_visible()
-  expect not Sizes(layout, Screens { max: 30_000.02 }).is_visible()
+  expect Sizes(layout, Screens { min: 30_000.02, max: 30_000.02 }).is_ever_above_zero()
+  expect not Sizes(layout, Screens { max: 30_000.02 }).is_ever_above_zero()
   expect outline(crops, layout, Screens { max: 40_000 }) == [(320, 40_000, 1600)]
 }

@@ -5,7 +5,8 @@
 
 import big { Integer }
 import ./layout {
-  Container, Exact, Pixels, Px, Rule, Screens, content_width, described_width, is_hidden,
+  Container, Exact, Pixels, Px, Rule, Screens, content_width, described_width,
+  has_container_fixed_at_zero,
 }
 import ./length { Length, Vw, whole_screen }
 
@@ -40,7 +41,9 @@ pub fn Curve.new(layout: [Container], screens: Screens) -> Curve {
   }
 
   claim every screen: Px {
-    if screens.has(screen) and is_hidden(layout, screen) { result.high.value() == 0 }
+    if screens.has(screen) and has_container_fixed_at_zero(layout, screen) {
+      result.high.value() == 0
+    }
   }
 
   var curve = Curve.screen_between(screens.min, screens.max)

@@ -31,7 +31,7 @@ pub fn Ladder.widths(self, sizes: Sizes, source_width: Side) -> List<Side> {
   // A file is less than a step above a need that the next is too wide for.
   claim every at in 1..result.size { @is_too_wide_for(result[at], result[at - 1] - @step + 1) }
 
-  claim if sizes.is_visible() {
+  claim if sizes.is_ever_above_zero() {
     every range in sizes.ranges {
       every density in @densities { @serves_range(result, range, density, source_width) }
     }
@@ -62,12 +62,12 @@ internal fn Ladder.widths_within(
   source_width: Side,
   max_width: Size,
 ) -> List<Side> {
-  claim (result.size > 0) == sizes.is_visible()
+  claim (result.size > 0) == sizes.is_ever_above_zero()
   claim every width in result { width <= source_width }
   claim every at in 1..result.size { result[at - 1] < result[at] }
   claim every width in result { @is_round_enough(width, source_width, max_width) }
   claim every at in 1..result.size { @is_too_wide_for(result[at], result[at - 1] - @step + 1) }
-  claim if sizes.is_visible() {
+  claim if sizes.is_ever_above_zero() {
     every range in sizes.ranges {
       every density in @densities { @serves_range(result, range, density, source_width) }
     }
@@ -76,12 +76,12 @@ internal fn Ladder.widths_within(
   claim @suits_every_screen(result, sizes, source_width)
 
   // Whatever the step, a file is over the maximum only if a screen needs one that is.
-  claim if sizes.is_visible() {
+  claim if sizes.is_ever_above_zero() {
     (every width in result { width <= max_width })
       == needs_at_most(max_width, sizes, @densities, source_width)
   }
 
-  if not sizes.is_visible() { return [] }
+  if not sizes.is_ever_above_zero() { return [] }
 
   needs = @needs(sizes, source_width)
   var widths = List<Side>(), limit: Size = source_width

@@ -3,7 +3,7 @@
 // A layout is a list of containers. The first is inside the screen, each of the others is inside
 // the one before it, and the image fills the last.
 
-import ./stepped { Stepped }
+import ./by_screen { ByScreen }
 
 // CSS pixels, in hundredths, since gaps, breakpoints and zoomed screens needn't be whole.
 pub type Pixels = Decimal(2)
@@ -33,7 +33,7 @@ pub type Rule =
   | columns(Columns)
 
 // One box around the image, whose rule may change at breakpoints.
-pub type Container = Stepped<Rule>
+pub type Container = ByScreen<Rule>
 
 // The screen widths from `min` to `max`, including both.
 pub data Screens { min: Px = 320, max: Px = 3840 } where min <= max
@@ -60,19 +60,19 @@ pub spec data Exact { numerator: Int, denominator: Int }
 
 // The image's width on one screen, worked out from the outside in with no rounding.
 pub spec fn described_width(layout: [Container], screen: Px) -> Exact {
-  if is_hidden(layout, screen) { return Exact { numerator: 0, denominator: 1 } }
+  if has_container_fixed_at_zero(layout, screen) { return Exact { numerator: 0, denominator: 1 } }
 
   innermost = layout.last() else return Exact { numerator: screen.units, denominator: 1 }
   content_width(innermost.rule_at(screen), described_width(layout[..layout.size - 1], screen))
 }
 
 // Whether some container is fixed at 0. Content overflows one that's only squeezed to 0.
-pub spec fn is_hidden(layout: [Container], screen: Px) -> Bool {
+pub spec fn has_container_fixed_at_zero(layout: [Container], screen: Px) -> Bool {
   any container in layout { container.rule_at(screen) == :fixed(0) }
 }
 
 // Whether the image is at least a pixel wide on this screen.
-pub spec fn is_shown(layout: [Container], screen: Px) -> Bool {
+pub spec fn is_at_least_a_pixel_wide(layout: [Container], screen: Px) -> Bool {
   width = described_width(layout, screen)
   width.numerator >= Px(1).units * width.denominator
 }

@@ -109,9 +109,9 @@ pub fn asked_region(photo: Photo, screen: Px) -> (Int, Int, Int, Int) {
         none => (source_width / 2.0, source_height / 2.0)
       }
 
-      (left, cut_width) = placed(max(1.0, width), x, source_width)
-      (top, cut_height) = placed(max(1.0, height), y, source_height)
-      (left, top, cut_width, cut_height)
+      (left, region_width) = placed(max(1.0, width), x, source_width)
+      (top, region_height) = placed(max(1.0, height), y, source_height)
+      (left, top, region_width, region_height)
     }
   }
 }

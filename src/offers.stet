@@ -60,7 +60,7 @@ pub fn offers_of(image: Image, layout: [Container], screens: Screens, ladder: La
 }
 
 fn offer_of(image: Image, take crop_range: CropRange, ladder: Ladder) -> Offer fails Problem {
-  proved require crop_range.sizes.is_visible()
+  proved require crop_range.sizes.is_ever_above_zero()
   claim succeeds == image.can_be_offered_at(
     (old crop_range).region,
     widest_needs(old crop_range, ladder.densities),
@@ -88,7 +88,7 @@ fn offer_of(image: Image, take crop_range: CropRange, ladder: Ladder) -> Offer f
 // Returns the widths of a crop range's files, which are the same in every format.
 pub fn widths_of(image: Image, crop_range: CropRange, ladder: Ladder) -> List<Side> {
   spec region = crop_range.region
-  claim (result.size > 0) == crop_range.sizes.is_visible()
+  claim (result.size > 0) == crop_range.sizes.is_ever_above_zero()
 
   // Rounding never takes a file past a format's limit.
   claim if result.size > 0 {

@@ -1,7 +1,9 @@
 // Derives a `sizes` attribute from a layout.
 
 import ./curve { Curve, Range }
-import ./layout { Container, Px, Screens, before_next_breakpoint, described_width, is_hidden }
+import ./layout {
+  Container, Px, Screens, before_next_breakpoint, described_width, has_container_fixed_at_zero,
+}
 
 // An image's width on each range of screens, widest screens first. Its text is a `sizes` attribute.
 pub type Sizes { pub readonly ranges: List<Range> }
@@ -51,7 +53,7 @@ fn first_range(layout: [Container], screens: Screens) -> Range {
 }
 
 // Whether the declared width is above 0 on some screen. It never falls within a range.
-internal fn Sizes.is_visible(self) -> Bool {
+internal fn Sizes.is_ever_above_zero(self) -> Bool {
   claim result == any range in @ranges { range.width.parts_at(range.screens.max) > 0 }
 
   @ranges.any(range => range.width.device_pixels(range.screens.max, 1, 1) > 0)
@@ -98,7 +100,7 @@ spec fn is_accurate(range: Range, layout: [Container]) -> Bool {
 
 spec fn is_zero_where_hidden(range: Range, layout: [Container]) -> Bool {
   every screen: Px {
-    if range.screens.has(screen) and is_hidden(layout, screen) {
+    if range.screens.has(screen) and has_container_fixed_at_zero(layout, screen) {
       range.width.vw == 0 and range.width.px == 0
     }
   }

@@ -4,18 +4,18 @@ import ./layout { Px, Screens }
 
 data Breakpoint<Rule: Plain + Equal> { min_screen: Px, rule: Rule }
 
-pub type Stepped<Rule: Plain + Equal> { base: Rule, breakpoints: List<Breakpoint<Rule>> }
+pub type ByScreen<Rule: Plain + Equal> { base: Rule, breakpoints: List<Breakpoint<Rule>> }
 
 // Starts with `rule` on every screen.
-pub fn Stepped.new(rule: Rule) -> Stepped<Rule> {
+pub fn ByScreen.new(rule: Rule) -> ByScreen<Rule> {
   claim result.breakpoints.is_empty() and every screen: Px { result.rule_at(screen) == rule }
 
-  Stepped { base: rule, breakpoints: [] }
+  ByScreen { base: rule, breakpoints: [] }
 }
 
 // Adds a breakpoint, like `@media (min-width: …)`. The new rule holds from `min_screen` up to the
 // next wider breakpoint, whichever of the two was added first.
-pub fn Stepped.from(take self, min_screen: Px, rule: Rule) -> Stepped<Rule> {
+pub fn ByScreen.from(take self, min_screen: Px, rule: Rule) -> ByScreen<Rule> {
   claim result.base == old @base
   claim result.breakpoints == old @breakpoints + [Breakpoint { min_screen, rule }]
   claim every screen: Px {
@@ -29,7 +29,7 @@ pub fn Stepped.from(take self, min_screen: Px, rule: Rule) -> Stepped<Rule> {
 }
 
 // Returns the rule of the widest breakpoint that the screen reaches. In a tie, the later one wins.
-internal fn Stepped.rule_at(self, screen: Px) -> Rule {
+internal fn ByScreen.rule_at(self, screen: Px) -> Rule {
   claim if every breakpoint in @breakpoints { screen < breakpoint.min_screen } {
     result == @base
   } else {
@@ -54,14 +54,14 @@ internal fn Stepped.rule_at(self, screen: Px) -> Rule {
 }
 
 // Returns every rule that was given, whether or not a screen reaches it.
-internal fn Stepped.rules(self) -> List<Rule> {
+internal fn ByScreen.rules(self) -> List<Rule> {
   claim every screen: Px { result.has(@rule_at(screen)) }
 
   [@base] + @breakpoints.map(breakpoint => breakpoint.rule)
 }
 
 // Returns the narrow end of `screens`, up to just before the next breakpoint.
-internal fn Stepped.before_next_breakpoint(self, screens: Screens) -> Screens {
+internal fn ByScreen.before_next_breakpoint(self, screens: Screens) -> Screens {
   claim result.min == screens.min and result.max <= screens.max and @is_steady(result)
   claim if @is_steady(screens) { result == screens }
 
@@ -74,7 +74,7 @@ internal fn Stepped.before_next_breakpoint(self, screens: Screens) -> Screens {
 }
 
 // Whether no breakpoint divides these screens.
-pub spec fn Stepped.is_steady(self, screens: Screens) -> Bool {
+pub spec fn ByScreen.is_steady(self, screens: Screens) -> Bool {
   every breakpoint in @breakpoints { not (screens.min < breakpoint.min_screen <= screens.max) }
 }
 
