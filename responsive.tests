@@ -1,8 +1,9 @@
 import html
 import url
-import ./src/browser { device_pixels, read_sizes, read_srcset, taken_element, taken_width }
+import ./src/browser { expect_suitable_file, read_sizes, read_srcset, taken_element, taken_width }
 import ./src/model {
-  Element, Extent, Photo, asked_region, hides, image_of, laid_out_width, layout_of,
+  Block, Extent, Photo, asked_region, hides, image_of, laid_out_width, layout_of, modeled_ranges,
+  numbers_of,
 }
 
 const ann = Image { name: "team/ann", width: 900, height: 600, alt: "Ann", formats: [:jpeg, :avif] }
@@ -18,13 +19,7 @@ test "an avatar's markup" {
 }
 
 test "a grid of cards" {
-  layout = [
-    Container(:max_width(1200)),
-    Container(:padding(16)).from(768, :padding(32)),
-    Container(:fill).from(600, columns(2, gap: 24)).from(1000, columns(3, gap: 24)),
-  ]
-
-  expect picture(ann, layout).sizes.text().split_text(", ").list() == [
+  expect picture(ann, cards).sizes.text().split_text(", ").list() == [
     "(min-width: 1200px) 362.67px",
     "(min-width: 1000px) calc(33.3333vw - 37.33px)",
     "(min-width: 768px) calc(50vw - 44px)",
@@ -84,7 +79,7 @@ type Supported = Px where 320 <= it <= 3840
 type SourceWidth = Int where 1 <= it <= 8000
 
 test "a browser gets a file that's sharp and not wasteful" (
-  page: List<Element>,
+  page: List<Block>,
   screen: Supported,
   source_width: SourceWidth,
 ) {
@@ -99,9 +94,8 @@ test "a browser gets a file that's sharp and not wasteful" (
     expect (declared - shown).abs() < 1.0
 
     for density in [1.0, 2.0] {
-      needed = device_pixels(declared, density).clamp(1.0, F64(source_width))
-      taken = F64(taken_width(value_of(tag, "srcset"), declared, density))
-      expect needed <= taken <= needed * 1.25
+      srcset = value_of(tag, "srcset")
+      expect_suitable_file(srcset, declared, density, source_width, spare_percent: 25)
     }
   }
 }
@@ -110,7 +104,7 @@ type Screen = Px where it <= 8000
 type Quarters = Int where 1 <= it <= 16
 
 test "the markup follows the caller's screens and ladder" (
-  page: List<Element>,
+  page: List<Block>,
   a: Screen,
   b: Screen,
   c: Screen,
@@ -136,9 +130,8 @@ test "the markup follows the caller's screens and ladder" (
       expect (declared - laid_out_width(page, screen)).abs() < 1.0
 
       for density in ladder.densities {
-        needed = device_pixels(declared, F64(density)).clamp(1.0, F64(source_width))
-        taken = F64(taken_width(value_of(tag, "srcset"), declared, F64(density)))
-        expect needed <= taken and taken * 100.0 <= needed * (100.0 + F64(spare_percent))
+        srcset = value_of(tag, "srcset")
+        expect_suitable_file(srcset, declared, F64(density), source_width, spare_percent)
       }
     }
   }
@@ -372,12 +365,12 @@ test "a source that's too tall for its format can be cropped to fit" {
 
 fn with_step(step: WidthStep) -> Options { Options { ladder: Ladder { step } } }
 
-fn widths_of(found: Picture) -> List<Side> { found.files.map(file => file.width) }
+fn file_widths(found: Picture) -> List<Side> { found.files.map(file => file.width) }
 
 test "a step rounds the cards' files, and leaves their sizes" {
   found = picture(harbor, cards, with_step(50))
-  expect widths_of(found) == [300, 350, 400, 450, 550, 650, 800, 950, 1150]
-  expect Ladder { step: 50 }.widths(Sizes(cards), 3000) == widths_of(found)
+  expect file_widths(found) == [300, 350, 400, 450, 550, 650, 800, 950, 1150]
+  expect Ladder { step: 50 }.widths(Sizes(cards), 3000) == file_widths(found)
 
   img = start_tags(found.markup)[1]
   expect img.get("src") == "/harbor-1150.jpg"
@@ -387,7 +380,7 @@ test "a step rounds the cards' files, and leaves their sizes" {
 
 test "with a step, an article shares files with the cards" {
   article = picture(harbor, [Container(:max_width(760)), Container(:padding(20))], with_step(50))
-  expect widths_of(article) == [350, 400, 450, 550, 650, 800, 1000, 1200, 1450]
+  expect file_widths(article) == [350, 400, 450, 550, 650, 800, 1000, 1200, 1450]
   expect article.files[..6] == picture(harbor, cards, with_step(50)).files[1..7]
 }
 
@@ -415,7 +408,7 @@ test "each crop range of a hero rounds its own files" {
 
 test "a step of 1 is the same as none" {
   found = picture(harbor, cards, with_step(1))
-  expect widths_of(found) == [295, 370, 463, 580, 726, 908, 1136]
+  expect file_widths(found) == [295, 370, 463, 580, 726, 908, 1136]
   expect found == picture(harbor, cards)
 }
 
@@ -428,8 +421,8 @@ test "rounding stops at a region's width, though the source is wider" {
 test "a need that would be rounded past its format's limit stays as it is" {
   mural = Image { ..harbor, width: 20_000, formats: [:webp] }
   layout = [Container(:fixed(8175))]
-  expect widths_of(picture(mural, layout)) == [8175, 16_350]
-  expect widths_of(picture(mural, layout, with_step(100))) == [8200, 16_350]
+  expect file_widths(picture(mural, layout)) == [8175, 16_350]
+  expect file_widths(picture(mural, layout, with_step(100))) == [8200, 16_350]
 }
 
 test "an infographic is rounded only as far as all of its formats allow" {
@@ -437,7 +430,7 @@ test "an infographic is rounded only as far as all of its formats allow" {
   layout = [Container(:fixed(405))]
   expect dimensions(picture(infographic, layout, with_step(50)).files)
     == [(450, 9000), (810, 16_200)].repeat(2)
-  expect widths_of(picture(Image { ..infographic, formats: [:jpeg] }, layout, with_step(50)))
+  expect file_widths(picture(Image { ..infographic, formats: [:jpeg] }, layout, with_step(50)))
     == [450, 850]
   expect Ladder { step: 50 }.widths(Sizes(layout), 1000) == [450, 850]
 
@@ -456,10 +449,10 @@ const section: Container = Container(:fixed(0)).from(1000, :fill)
 
 test "a hero for wide screens offers phones a file of one pixel" {
   found = picture(harbor, [section], Options { loading: each(Loading.all) })
-  expect widths_of(found) == [1, 1227, 1535, 1919, 2399, 3000]
+  expect file_widths(found) == [1, 1227, 1535, 1919, 2399, 3000]
   expect found.files[0].path == "harbor-1.jpg" and found.files[0].height == 1
-  expect Ladder {}.widths(Sizes([section]), 3000) == widths_of(found)
-  expect widths_of(picture(harbor, [section], with_step(100)))
+  expect Ladder {}.widths(Sizes([section]), 3000) == file_widths(found)
+  expect file_widths(picture(harbor, [section], with_step(100)))
     == [1, 1100, 1300, 1600, 2000, 2400, 3000]
 
   img = start_tags(found.markup)[1]
@@ -480,17 +473,18 @@ test "only the crop range with hidden screens offers a file for them" {
 test "hiding a section hides the columns in it" {
   found = picture(harbor, [section, Container(columns(12, gap: 24, span: 8))])
   expect found.sizes.text() == "(min-width: 1000px) calc(66.6667vw - 8px), 0px"
-  expect widths_of(found) == [1, 784, 981, 1227, 1535, 1919, 2399, 3000]
+  expect file_widths(found) == [1, 784, 981, 1227, 1535, 1919, 2399, 3000]
 }
 
 test "an avatar is hidden with its section, but overflows one that's only squeezed" {
   avatar: Container = Container(:fixed(48))
   hidden = picture(harbor, [section, avatar])
-  expect hidden.sizes.text() == "(min-width: 1000px) 48px, 0px" and widths_of(hidden) == [1, 48, 96]
+  expect hidden.sizes.text() == "(min-width: 1000px) 48px, 0px"
+    and file_widths(hidden) == [1, 48, 96]
   expect picture(harbor, [Container(:fixed(0)), avatar]) fails :never_visible
 
   squeezed = picture(harbor, [Container(each(Rule.padding(200), :max_width(0))), avatar])
-  expect squeezed.sizes.text() == "48px" and widths_of(squeezed) == [48, 96]
+  expect squeezed.sizes.text() == "48px" and file_widths(squeezed) == [48, 96]
 }
 
 fn paths_of(image: Image) -> List<Text> {
@@ -526,10 +520,6 @@ test "a refused name is told what a name has to be" {
       == `the image's name has to be a relative path with no drive, backslash or NUL, and no part that's empty, "." or ".."`
 }
 
-fn numbers_of(region: Region) -> (Int, Int, Int, Int) {
-  (region.left, region.top, region.width, region.height)
-}
-
 // Returns the supported screens at and just below each breakpoint, and the two ends.
 fn edges_of(breakpoints: [Px], screens: Screens) -> List<Px> {
   below = breakpoints.filter(screen => screen > 0).map(screen => Px(screen - 0.01))
@@ -537,7 +527,7 @@ fn edges_of(breakpoints: [Px], screens: Screens) -> List<Px> {
 }
 
 // The next test reads the markup at every breakpoint, which is slow if there are hundreds.
-type ShortPage = List<Element> where it.size <= 6 and it.all(element => element.queries.size <= 6)
+type ShortPage = List<Block> where it.size <= 6 and it.all(block => block.queries.size <= 6)
 
 test "whichever format a browser reads, it gets a sharp file of the crop that was asked for" (
   page: ShortPage,
@@ -576,9 +566,7 @@ test "whichever format a browser reads, it gets a sharp file of the crop that wa
           found.files.first_where(one => address == "/{one.path}") else panic("it isn't listed")
         expect file.format == format and file.width == width
         expect shown < 0.01 or numbers_of(file.region) == asked_region(photo, screen)
-
-        needed = device_pixels(declared, density).clamp(1.0, F64(file.region.width))
-        expect needed <= F64(width) <= needed * 1.25
+        expect_suitable_file(srcset, declared, density, file.region.width, spare_percent: 25)
       }
     }
   }
@@ -586,35 +574,8 @@ test "whichever format a browser reads, it gets a sharp file of the crop that wa
   expect reached.size == elements.size
 }
 
-// Follows the rules for crop ranges one at a time. Returns each one's narrowest screen, narrowest
-// first.
-fn modeled_ranges(
-  page: [Element],
-  photo: Photo,
-  screens: Screens,
-) -> List<(Px, (Int, Int, Int, Int))> {
-  var starts = ([screens.min] + photo.queries.map(query => Px(query.0)))
-    .filter(start => screens.has(start))
-    .sorted()
-  starts.dedup()
-
-  var ranges = List<(Px, (Int, Int, Int, Int))>()
-  for at, start in starts {
-    own = Screens {
-      min: start,
-      max: if starts.get(at + 1) is some(next) { next - 0.01 } else { screens.max },
-    }
-
-    _ = picture(ann, layout_of(page), Options { screens: own }) catch :never_visible { continue }
-    ranges.push((if ranges.is_empty() { screens.min } else { start }, asked_region(photo, start)))
-  }
-
-  ranges.dedup_by(range => range.1)
-  ranges
-}
-
 test "the crop ranges are the model's, and each is like a picture of its own" (
-  page: List<Element>,
+  page: List<Block>,
   photo: Photo,
   narrowest: Extent,
 ) {
@@ -652,7 +613,7 @@ test "the crop ranges are the model's, and each is like a picture of its own" (
 }
 
 test "the step changes no sizes, media or region" (
-  page: List<Element>,
+  page: List<Block>,
   photo: Photo,
   step: WidthStep,
 ) {
@@ -768,12 +729,12 @@ test "an image with several problems is refused for the first of them" {
 }
 
 test "a coarse step leaves some of the cards' files as they are" {
-  expect widths_of(picture(harbor, cards, with_step(200)))
+  expect file_widths(picture(harbor, cards, with_step(200)))
     == [319, 400, 479, 600, 639, 800, 1000, 1200]
 }
 
 test "an image that's squeezed to nothing gets many tiny files" {
-  widths = widths_of(picture(harbor, [Container(:beside(400))]))
+  widths = file_widths(picture(harbor, [Container(:beside(400))]))
   expect widths.size == 31 and widths[..8] == [1, 2, 3, 4, 6, 8, 11, 15] and widths.last() == 3000
 }
 

@@ -64,6 +64,20 @@ pub fn taken_width(srcset: Str, declared: F64, density: F64) -> Int {
   enough else widths.last() else panic("a srcset is empty")
 }
 
+// Expects the file that a browser fetches to be sharp, as far as its region allows, and to have no
+// more than this to spare. A hidden image needs one pixel.
+pub fn expect_suitable_file(
+  srcset: Str,
+  declared: F64,
+  density: F64,
+  region_width: Int,
+  spare_percent: Int,
+) {
+  needed = device_pixels(declared, density).clamp(1.0, F64(region_width))
+  taken = F64(taken_width(srcset, declared, density))
+  expect needed <= taken and taken * 100.0 <= needed * (100.0 + F64(spare_percent))
+}
+
 // Returns the fewest whole pixels that cover a declared width. The allowance is for the error of
 // floats, and is far less than the last digit of any width that the tests declare.
-pub fn device_pixels(declared: F64, density: F64) -> F64 { (declared * density - 1e-10).ceil() }
+fn device_pixels(declared: F64, density: F64) -> F64 { (declared * density - 1e-10).ceil() }

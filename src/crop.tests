@@ -1,6 +1,7 @@
+import ./model { numbers_of }
+
 fn picked(crop: Crop, width: Side, height: Side, focus: Point? = none) -> (Int, Int, Int, Int) {
-  region = crop.region(width, height, focus)
-  (region.left, region.top, region.width, region.height)
+  numbers_of(crop.region(width, height, focus))
 }
 
 test "a ratio picks the largest region of its shape, in the center" {

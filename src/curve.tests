@@ -1,5 +1,5 @@
 import ./layout { Columns }
-import ./model { Element, Extent, laid_out_width, layout_of }
+import ./model { Block, Extent, laid_out_width, layout_of }
 
 fn Curve.pixels_at(self, screen: Px) -> F64 {
   float(@line_at(screen)).clamp(float(@low), float(@high)) / float(@denominator) / 100.0
@@ -27,8 +27,8 @@ test "content shrinks to nothing, but the gaps that it covers don't" {
   expect width_in(:columns(Columns { count: 12, gap: 40, span: 3 }), 320) == 80.0
 }
 
-test "a curve agrees with the model" (page: List<Element>, screen: Extent) {
-  steady = page.map(element => Element { base: element.base, queries: [] })
+test "a curve agrees with the model" (page: List<Block>, screen: Extent) {
+  steady = page.map(block => Block { base: block.base, queries: [] })
   curve = Curve(layout_of(steady), Screens { min: 0 })
   expect (curve.pixels_at(screen) - laid_out_width(steady, screen)).abs() < 0.000001
 }

@@ -1,5 +1,5 @@
 import ./layout { Container, Screens }
-import ./model { Element, layout_of }
+import ./model { Block, layout_of }
 
 fn widths_for(layout: [Container], source_width: Side, ladder: Ladder = Ladder {}) -> List<Side> {
   ladder.widths(Sizes(layout), source_width)
@@ -110,7 +110,7 @@ fn searched_needs(sizes: Sizes, source_width: Side) -> List<Int> {
 }
 
 test "the ladder is as short as a search of every screen finds" (
-  page: List<Element>,
+  page: List<Block>,
   source_width: SourceWidth,
   spare_percent: u8,
 ) {
@@ -125,7 +125,7 @@ test "the ladder is as short as a search of every screen finds" (
 }
 
 test "with a step, the ladder is what rounding each need in turn gives" (
-  page: List<Element>,
+  page: List<Block>,
   source_width: SourceWidth,
   spare_percent: u8,
   any_step: WidthStep,

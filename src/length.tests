@@ -17,10 +17,10 @@ test "the most negative length can be written" {
 }
 
 type Share = Vw where 0 <= it <= 100
-type Offset = Pixels where -1_000_000 <= it <= 1_000_000
+type Shift = Pixels where -1_000_000 <= it <= 1_000_000
 
 // The ladder is chosen for the exact length, so being within a pixel isn't enough here.
-test "a length's text loses no digit" (vw: Share, px: Offset, screen: Px) {
+test "a length's text loses no digit" (vw: Share, px: Shift, screen: Px) {
   (_, declared) = read_sizes(Length { vw, px }.text(), F64(screen))
   expect (declared - max(0.0, F64(vw) * F64(screen) / 100.0 + F64(px))).abs() < 1e-9
 }

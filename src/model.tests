@@ -1,7 +1,10 @@
 // A plain model of page layout and of crops, which works out one screen at a time in floats, and
 // small types from which the tests generate layouts and photos that a real page might have.
 
-import /responsive { Container, Crop, Crops, Format, Image, Point, Px, Rectangle, Rule, columns }
+import /responsive {
+  Container, Crop, Crops, Format, Image, Options, Point, Px, Rectangle, Region, Rule, Screens,
+  columns, picture,
+}
 
 pub type Spacing = Px where it <= 64
 pub type Extent = Px where it <= 2000
@@ -17,13 +20,15 @@ pub type Style =
   | grid(Grid)
 
 pub data Grid { count: Count, span: Count, gap: Spacing } where span <= count
-pub data Element { base: Style, queries: List<(Extent, Style)> }
 
-pub fn laid_out_width(page: [Element], screen: Px) -> F64 {
+// One of a page's nested boxes, with its media queries.
+pub data Block { base: Style, queries: List<(Extent, Style)> }
+
+pub fn laid_out_width(page: [Block], screen: Px) -> F64 {
   var width = F64(screen)
-  for element in page {
-    var style = element.base
-    for (min_screen, wider_style) in element.queries.sorted_by(query => query.0) {
+  for block in page {
+    var style = block.base
+    for (min_screen, wider_style) in block.queries.sorted_by(query => query.0) {
       if screen >= min_screen { style = wider_style }
     }
 
@@ -51,10 +56,10 @@ pub fn hides(layout: [Container], screen: Px) -> Bool {
 }
 
 // Describes the same page to the package, by the calls that a user would make.
-pub fn layout_of(page: [Element]) -> List<Container> {
-  page.map(element => {
-    var container = Container(rule_of(element.base))
-    for (min_screen, style) in element.queries {
+pub fn layout_of(page: [Block]) -> List<Container> {
+  page.map(block => {
+    var container = Container(rule_of(block.base))
+    for (min_screen, style) in block.queries {
       container = container.from(min_screen, rule_of(style))
     }
 
@@ -114,6 +119,42 @@ pub fn asked_region(photo: Photo, screen: Px) -> (Int, Int, Int, Int) {
       (left, top, region_width, region_height)
     }
   }
+}
+
+// Follows the rules for crop ranges one at a time. Returns each one's narrowest screen, narrowest
+// first.
+pub fn modeled_ranges(
+  page: [Block],
+  photo: Photo,
+  screens: Screens,
+) -> List<(Px, (Int, Int, Int, Int))> {
+  var starts = ([screens.min] + photo.queries.map(query => Px(query.0)))
+    .filter(start => screens.has(start))
+    .sorted()
+  starts.dedup()
+
+  uncropped = Image { name: "p", width: 900, height: 600, alt: "", formats: [:jpeg, :avif] }
+  var ranges = List<(Px, (Int, Int, Int, Int))>()
+  for at, start in starts {
+    own = Screens {
+      min: start,
+      max: if starts.get(at + 1) is some(next) { next - 0.01 } else { screens.max },
+    }
+
+    _ = picture(uncropped, layout_of(page), Options { screens: own }) catch :never_visible {
+      continue
+    }
+
+    ranges.push((if ranges.is_empty() { screens.min } else { start }, asked_region(photo, start)))
+  }
+
+  ranges.dedup_by(range => range.1)
+  ranges
+}
+
+// Returns a region in the form that the model gives it.
+pub fn numbers_of(region: Region) -> (Int, Int, Int, Int) {
+  (region.left, region.top, region.width, region.height)
 }
 
 fn placed(length: F64, center: F64, room: F64) -> (Int, Int) {

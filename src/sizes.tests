@@ -1,6 +1,6 @@
 import ./browser { read_sizes }
 import ./layout { Columns, Pixels, Rule }
-import ./model { Element, laid_out_width, layout_of }
+import ./model { Block, laid_out_width, layout_of }
 
 fn grid(count: Int, gap: Px = 0, span: Int = 1) -> Rule { :columns(Columns { count, gap, span }) }
 
@@ -61,13 +61,13 @@ test "rounding doesn't build up, however deep the nesting" {
   expect Sizes(List.filled(500, Container(grid(1000, span: 999)))).text() == "60.6379vw"
 }
 
-fn expect_accurate(page: [Element], screens: Screens, extra_screen: Px) {
+fn expect_accurate(page: [Block], screens: Screens, extra_screen: Px) {
   sizes = Sizes(layout_of(page), screens)
   attribute = sizes.text()
 
   var edges: List<Px> = [screens.min, screens.max, extra_screen]
   for range in sizes.ranges { edges.push(range.screens.min) }
-  for element in page { edges.extend(element.queries.map(query => query.0)) }
+  for block in page { edges.extend(block.queries.map(query => query.0)) }
 
   for edge in edges {
     for nudge in [-100, -1, 0, 1, 100] {
@@ -80,7 +80,7 @@ fn expect_accurate(page: [Element], screens: Screens, extra_screen: Px) {
 }
 
 test "the attribute's text agrees with the model" (
-  page: List<Element>,
+  page: List<Block>,
   screens: Screens,
   screen: Px,
 ) {

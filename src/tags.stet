@@ -10,7 +10,7 @@ import ./element {
 import ./image { File }
 import ./ladder { Ladder }
 import ./layout { Screens }
-import ./offers as ranges { Offer }
+import ./offers { Offer }
 
 // When a browser fetches the image. `priority` is for the main image at the top of a page.
 pub type Loading = lazy | eager | priority
