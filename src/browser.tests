@@ -1,6 +1,14 @@
-// Reads attributes as a browser does, from their text alone.
+// Reads markup and its attributes as a browser does, from their text alone.
 
 import html
+
+pub fn start_tags(markup: Str) -> List<html.Tag> {
+  html.tokens(markup).filter_map(token => if token is :start(tag) { tag } else { none })
+}
+
+pub fn value_of(tag: html.Tag, name: Str) -> Text {
+  tag.get(name) else panic("an attribute is missing")
+}
 
 // Returns the position of the element that a browser takes, if it reads only this type of file.
 pub fn taken_element(elements: [html.Tag], screen: F64, media_type: Str) -> Int {
