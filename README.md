@@ -1,11 +1,18 @@
 # responsive
 
-A Stet package that derives an image's responsive HTML from the page layout around it. You describe the columns, gaps, maximum widths and breakpoints. It returns a `<picture>` element with its `srcset` and `sizes` worked out, and the list of resized files to produce. It doesn't resize anything itself, and needs no permissions.
+This Stet package writes the responsive HTML for an image, from a description of the page layout around it.
 
-    stet add path/to/responsive acme/responsive
+A browser chooses an image's file before it has laid out the page. So the markup has to tell it how wide the image will be on each screen, and has to offer files of suitable widths. Those numbers are hard to work out by hand, and go stale when the layout changes.
+
+You describe the columns, gaps, maximum widths and breakpoints, and call `picture`. It returns a `<picture>` element with its `srcset` and `sizes` worked out, and the list of resized files that you need to produce. It doesn't resize anything itself, and it needs no permissions.
+
+## An example
+This program is demo/main.stet.
 
 ```stet
-import acme/responsive { Container, Image, Options, columns }
+// Prints the markup for a photo in a grid of cards, and then the files to produce for it.
+
+import responsive { Container, Image, Options, columns }
 
 fn main() {
   // The boxes around the photo, outermost first.
@@ -29,21 +36,44 @@ fn main() {
 }
 ```
 
-That's demo/main.stet. It prints this, shortened here:
+Run it from the top folder of this package:
+
+    stet run demo/main.stet
+
+It prints the markup, and then each file to produce:
 
 ```
 <picture>
-  <source type="image/avif" srcset="/img/harbor-295.avif 295w, …, /img/harbor-1136.avif 1136w" sizes="(min-width: 1200px) 362.67px, (min-width: 1000px) calc(33.3333vw - 37.33px), (min-width: 768px) calc(50vw - 44px), (min-width: 600px) calc(50vw - 28px), calc(100vw - 32px)">
-  <img alt="Boats at dawn" width="1136" height="757" loading="lazy" src="/img/harbor-1136.jpg" srcset="…" sizes="…">
+  <source type="image/avif" srcset="/img/harbor-295.avif 295w, /img/harbor-370.avif 370w, /img/harbor-463.avif 463w, /img/harbor-580.avif 580w, /img/harbor-726.avif 726w, /img/harbor-908.avif 908w, /img/harbor-1136.avif 1136w" sizes="(min-width: 1200px) 362.67px, (min-width: 1000px) calc(33.3333vw - 37.33px), (min-width: 768px) calc(50vw - 44px), (min-width: 600px) calc(50vw - 28px), calc(100vw - 32px)">
+  <img alt="Boats at dawn" width="1136" height="757" loading="lazy" src="/img/harbor-1136.jpg" srcset="/img/harbor-295.jpg 295w, /img/harbor-370.jpg 370w, /img/harbor-463.jpg 463w, /img/harbor-580.jpg 580w, /img/harbor-726.jpg 726w, /img/harbor-908.jpg 908w, /img/harbor-1136.jpg 1136w" sizes="(min-width: 1200px) 362.67px, (min-width: 1000px) calc(33.3333vw - 37.33px), (min-width: 768px) calc(50vw - 44px), (min-width: 600px) calc(50vw - 28px), calc(100vw - 32px)">
 </picture>
 harbor-295.avif: 295 x 197
-…
+harbor-370.avif: 370 x 247
+harbor-463.avif: 463 x 309
+harbor-580.avif: 580 x 387
+harbor-726.avif: 726 x 484
+harbor-908.avif: 908 x 605
+harbor-1136.avif: 1136 x 757
+harbor-295.jpg: 295 x 197
+harbor-370.jpg: 370 x 247
+harbor-463.jpg: 463 x 309
+harbor-580.jpg: 580 x 387
+harbor-726.jpg: 726 x 484
+harbor-908.jpg: 908 x 605
 harbor-1136.jpg: 1136 x 757
 ```
 
-Your CSS still does the layout, and should give the image `width: 100%; height: auto`.
+To use the package in a project of your own, run this there, and write `import acme/responsive` where the example has `import responsive`:
 
-The markup is a Text with every value escaped, which `markup.any_html` turns into an `Html`. To write tags of your own, as for an image CDN, `Sizes(layout).text()` gives just the `sizes` attribute, and `Ladder {}.widths(Sizes(layout), 3000)` just the widths.
+    stet add path/to/responsive acme/responsive
+
+Your CSS still does the layout, and should give the image `width: 100%; height: auto`. The markup is a Text with every value escaped, which `markup.any_html` turns into an `Html`.
+
+## Writing tags of your own
+If you write the tags yourself, as for an image CDN, you can ask for one piece at a time.
+- `Sizes(layout).text()` returns the `sizes` attribute.
+- `Ladder {}.widths(Sizes(layout), 3000)` returns the widths to offer of a source that's 3000 pixels wide.
+- `harbor.files([400, 800])`, which is `Image.files`, returns a file in each of the image's formats at each width that you give. These are always of the whole source, since it ignores the image's crops and focus. It refuses a name, the formats or a file's size as `picture` does, and a width greater than the source's panics.
 
 ## Describing a layout
 The first container is inside the screen, each of the others is inside the one before, and the image fills the last. A container has one rule, and `.from(768, rule)` replaces that on screens of 768 pixels and up.
@@ -59,7 +89,7 @@ The first container is inside the screen, each of the others is inside the one b
 
 Wherever a container is fixed at 0, the image's width is 0, whatever lies inside that container. One that's only squeezed to 0, as by padding or a maximum width, lets its content overflow.
 
-A browser may fetch a file even where the image is hidden. So a screen whose declared width is 0 counts as needing one pixel, whatever the `loading`, and its range offers a file for that. An image that no screen shows is refused, and has no widths.
+A browser may fetch a file even where the image is hidden. So a screen whose declared width is 0 counts as needing one pixel, whatever the `loading`, and is offered a file for that. An image that no screen shows is refused, and has no widths.
 
 For 40%, write `columns(100, span: 40)`. For the first track of `2fr 1fr` with a gap of 24, nest `columns(3, span: 2)` inside `:beside(24)`.
 
@@ -85,11 +115,13 @@ fn main() {
   picture = responsive.picture(hero, [], Options { ladder: Ladder { spare_percent: 100 } })
   Console.print(picture.markup)
   for file in picture.files {
-    cut = file.region
-    Console.print("{file.path}: cut {cut.width} x {cut.height} at ({cut.left}, {cut.top})")
+    region = file.region
+    Console.print("{file.path}: cut {region.width} x {region.height} at ({region.left}, {region.top})")
   }
 }
 ```
+
+It prints this, which is shortened here:
 
 ```
 <picture>
@@ -113,7 +145,7 @@ A file's path is `NAME-WIDTH.EXTENSION` if its region is the whole source, and o
 
 These are in the source's pixels, from its top left. The default focus is the center. A focus or a rectangle can hold any numbers, so you can pass an editor's on as they are, and `picture` fails if they aren't inside the source. A ratio's numbers are from 1 to 10,000, and others panic, so check one from outside with `RatioTerm.of(n)`.
 
-`picture.ranges` has each range's `screens`, `region` and `sizes`, widest first. A crop gets no range or files if no supported screen shows the image with it. `picture.sizes` covers all of the supported screens, whatever the crops.
+The screens that show one region are a *crop range*. `picture.ranges` has each crop range's `screens`, `region` and `sizes`, widest first. A crop gets no crop range or files if no supported screen shows the image with it. `picture.sizes` covers all of the supported screens, whatever the crops.
 
 ## Sharing files between layouts
 Each layout gets the widths that suit it best, so two layouts of one photo seldom have a file in common. Give them the same `step`, and widths are rounded up to its multiples:
@@ -129,7 +161,7 @@ options = Options { ladder: Ladder { step: 50 } }
 
 Together those need 12 files in place of 15. The cost is that one layout alone may get a few more files, as the cards get nine in place of seven. The less there is to spare, the more it may get.
 
-The widest need is rounded up first, then the widest need that the rounded file is too wide for, and so on. Each range of a cropped image does that for its own files, and so does `Ladder.widths`. A file's height and path follow from its rounded width. The step never changes a `sizes`, a range's screens or a region, and never decides whether an image is refused.
+The widest need is rounded up first, then the widest need that the rounded file is too wide for, and so on. Each crop range does that for its own files, and so does `Ladder.widths`. A file's height and path follow from its rounded width. The step never changes a `sizes`, a crop range's screens or a region, and never decides whether an image is refused.
 
 Three kinds of file aren't a multiple:
 - Rounding stops at the region's width. With a step of 50, a source of 1130 pixels gives a need of 1110 a file of 1130.
@@ -158,38 +190,71 @@ A file's side can be up to 32,768 pixels in AVIF, 16,383 in WebP, 65,500 in JPEG
 
 ## Limits
 - **Screens.** Only those in `screens` are supported, which by default is 320 to 3840 CSS pixels. Breakpoints outside them are ignored, so any other screen gets the crop and formula of the nearest supported one, and may get a file of the wrong size.
-- **Names.** One that Windows can't store, such as `10:30`, `a?b` or `nul.x`, is accepted. Names that differ only in case still clash on a disk that ignores case. There, so does `harbor-0-0-500X400` with that crop of `harbor`.
+- **Names.** A name that Windows can't store, such as `10:30`, `a?b` or `nul.x`, is accepted. Names that differ only in case still clash on a disk that ignores case. There, so does `harbor-0-0-500X400` with that crop of `harbor`.
+- **Long names.** A long name can give a file name of over 255 bytes, which many disks refuse. A region in the path makes it longer.
+- **Folders.** An image named `harbor-250.jpg/x` needs a folder where `harbor` may have a file.
+- **Tiny files.** A layout that squeezes the image to nothing gets many tiny files. With `:beside(400)` alone, a source of 3000 pixels gets 31 widths, which start 1, 2, 3, 4, 6 and 8.
 - **The base address.** It's used as given, even if it has a `?` or a `#`, and the path goes at its end, after a `/` if it lacks one. So `/resize?src=` gives `/resize?src=/harbor-295.jpg`, but with `/img?v=2` no address leads to its file.
 - **Area.** Only a file's sides are limited. By default libavif reads no more than 16,384 × 16,384 pixels in all.
 
 ## What's proved
-These hold for every layout, image and set of options, whenever a call returns. A *screen* is any supported screen width, to a hundredth of a pixel. A *range* is one of `picture.ranges`, and its *ladder* is the list of its files' widths.
-- **Ranges.** Each screen is in exactly one range, and that's the range that a browser picks by `media`. Neighboring ranges have different regions. With no crops there's one range, of the whole source.
-- **Crops.** On each screen where the image is at least a pixel wide, the range has a file in every format, and all of its files show the crop that you asked for there. Every region lies inside the source. Checking a focus or a rectangle never panics.
-- **Widths.** On each screen, the declared width is within a pixel of the layout's exact width, and is exactly 0 wherever a container is fixed at 0. `columns`, `Container`, `Crops` and `from` keep all that they're given.
-- **Conditions.** No condition in a `media` or a `sizes` is hidden: each is the first to match on some screen. Within a range, no element comes after one of the same format, or after one whose format every browser reads. The one `<img>` is last.
-- **The file that a browser takes.** It's sharp, or else as wide as its region, and at most `spare_percent` wider than the fewest whole pixels that would be sharp. That holds in every format, at each density that you list, on every screen. One whose declared width is 0 counts as needing one pixel. It supposes that a browser takes the narrowest file that's at least the declared width times its density, or else the widest.
-- **Files.** Each range has a file of its region in each format at each width of its ladder. `files` lists just those, once each. None is wider or taller than its region, or than its format allows. Each has its region's shape, to the nearest row, and has at least one row.
-- **The step.** Each file's width is a multiple of the step, with three exceptions: a file as wide as its region, one that would grow by more than `spare_percent` if it were rounded up, and one that would then be too large for one of the image's formats. A step never decides whether an image is refused, and changes no `sizes`, `media`, screens or region.
-- **Paths.** No two in one picture are the same, and two images with different names never ask for the same one. None has a drive (one character and a colon, at its start), a backslash, a NUL, or a part that's empty, `.` or `..`. This is about the path's text. It says nothing of links inside your folder, or of names that Windows treats specially, such as `nul.x` or one with a later colon.
-- **Markup.** It offers exactly the files in `files`, each with its width, and with its path added to `base_url`. Every element has its range's `sizes`. In all but the narrowest range, each also has the range's `media` and its widest file's width and height. The `<img>` has your `alt`, `class` and `loading`.
-- **Escaping.** No text of yours can add a tag or an attribute, or leave one open, as std's model of a browser reads the markup. No address has whitespace, or a comma at either end, to upset a `srcset`. The part that comes from a file's path decodes back to that path.
-- **Refusals.** An image is refused if its focus, a rectangle, its name, its formats or the size of a file that a screen needs breaks the rules under Options. If it's at least a pixel wide on some screen, it's refused for no other reason.
+`stet prove` checks these promises for every layout, image and set of options. They hold whenever a call returns, on every supported screen.
 
-The claims are on `picture` and the functions that it calls, and in proved.stet. The layout's exact width is defined by `described_width`, in src/layout.stet, and a crop's region by `Crop.picks`, in src/crop.stet. The proofs assume the claims of std and big.
+1. **The declared width is right.** It's within a pixel of the width that your layout gives the image.
+2. **A browser gets a good file.** At each density that you list, the file is sharp, as far as its region allows, and has no more to spare than you allow.
+3. **No file is larger than its source.** Every region lies inside the source, and no file is wider or taller than its region.
+4. **Every condition gets its turn.** In a `sizes` or a `media`, an earlier condition never hides a later one completely.
+5. **Your text can't do harm.** No name or description can break the markup, and no path has a part that leads out of your folder.
+
+Promises 1, 2 and 4 are proved of the numbers in `Sizes` and `Screens`. Writing those numbers as CSS is only tested. Promise 2 supposes that a browser takes the narrowest file that's at least the declared width times its density, or else the widest.
+
+### In more detail
+Screens and widths:
+- The promises cover each screen width to a hundredth of a pixel.
+- The declared width is exactly 0 wherever a container is fixed at 0.
+- What a file has to spare is measured from the fewest whole pixels that would be sharp, and a screen whose declared width is 0 needs one pixel.
+- `columns`, `Container`, `Crops` and `from` keep all that they're given.
+
+Crops:
+- Each screen is in exactly one crop range, and that's the one that a browser picks by `media`.
+- Neighboring crop ranges have different regions. With no crops there's just one, of the whole source.
+- Wherever the image is at least a pixel wide, a browser finds a file in every format, and each shows the crop that you asked for there.
+- Checking a focus or a rectangle never panics.
+
+Files and paths:
+- A crop range has the same widths in every format, and `picture.files` lists each of those files once.
+- A file has its region's shape, to the nearest row. It has at least one row, and is no larger than its format allows.
+- No two files of a picture have the same path, and two images with different names never ask for the same one.
+- No path has a drive, a backslash, a NUL, or a part that's empty, `.` or `..`. This is about the path's text. It says nothing of links inside your folder, or of names that Windows treats specially, such as `nul.x` or one with a later colon.
+- `Image.files` returns files of the whole source, at just the widths that you give.
+
+The step:
+- Each file's width is a multiple of the step, apart from the three kinds under "Sharing files between layouts".
+- The step never decides whether an image is refused, and changes no `sizes`, `media`, screens or region.
+
+Markup:
+- It offers exactly the files in `picture.files`, each with its width, and with its path added to `base_url`.
+- Every element has its crop range's `sizes`. In all but the narrowest crop range, it also has the `media`, and its widest file's width and height.
+- Within a crop range, no element comes after one of the same format, or after one whose format every browser reads.
+- The one `<img>` is last, and has your `alt`, `class` and `loading`.
+- No text of yours can add a tag or an attribute, or leave one open, as std's model of a browser reads the markup.
+- No address has whitespace, or a comma at either end, to upset a `srcset`. The part that comes from a file's path decodes back to that path.
+
+Refusals:
+- An image is refused if its focus, a rectangle, its name, its formats or the size of a file that a screen needs breaks the rules under "Options".
+- If it's at least a pixel wide on some screen, it's refused for no other reason.
+
+To read the promises as code, start with proved.stet, and then the claims on `picture`, in responsive.stet, which include the whole rule for refusals. The layout's exact width is defined by `described_width`, in src/layout.stet, and a crop's region by `Crop.picks`, in src/crop.stet. The proofs assume the claims of std and big.
 
 ## What's only tested
-- **Writing `sizes` and `media` as CSS.** The proofs about ranges, crops, widths, conditions and the file that a browser takes are about the numbers in `Sizes` and `Screens`. The tests read the text back as a browser would, and compare it with those numbers and with a separate model of layout and crops.
-- Which range hidden screens join, and the crop on a screen where the image is under a pixel wide.
-- That a rectangle is checked even when another crop replaces it on every screen.
-- That a name that doesn't end in `-N-N-NxN` has no region in the paths of its whole source.
-- The order of `files` when there's more than one range.
-- **The table of formats:** each one's extension, media type and longest side, and which ones every browser reads. test/real_codecs.py tries each longest side on a real codec, where libgd is installed.
-- That an address resolves, from a page, to its file under `base_url`.
-- **Which widths a ladder has, and how many:** that they're the needs rounded up from the widest down, and that with a step of 1 nothing is rounded and no shorter ladder would do.
-- That an image that no screen shows is refused.
-- The defaults, and which problem a refused image gets, other than `never_visible`.
-- That a call with valid input ends, and doesn't panic.
+`stet test --scripts` checks the rest, on examples and on generated input.
+- **The CSS text of `sizes` and `media`.** The tests read it back as a browser would, and compare it with the proved numbers and with a separate model of layout and crops.
+- **Which widths are offered, and how many.** The tests check that they're the needs rounded up from the widest down. With a step of 1, they check that nothing is rounded and that no shorter list would do.
+- **The table of formats.** It gives each one's extension, media type and longest side, and which ones every browser reads. test/real_codecs.py tries each longest side on a real codec, where libgd is installed.
+- **Hidden screens.** The tests check which crop range they join, and the crop on a screen where the image is under a pixel wide.
+- **Some refusals.** The tests check that an image that no screen shows is refused, that a rectangle is checked even when another crop replaces it on every screen, and which problem a refused image gets.
+- **Some facts about paths.** The tests check that an address leads from a page to its file under `base_url`, and that a name that doesn't end in `-N-N-NxN` has no region in the paths of its whole source.
+- **The rest.** The tests check the defaults, the order of `picture.files` when there's more than one crop range, and that a call with valid input ends without a panic.
 
 Nothing has been tried in a real browser, which is free to choose a file in another way.
 
