@@ -206,6 +206,7 @@ pub proof fn different_names_share_no_path(
 
   if picture(a, a_layout, a_options) returns a_found
       and picture(b, b_layout, b_options) returns b_found {
+    // Each path is its image's name and then an ending, and the same goes for the other image.
     prove every file in a_found.files { a.is_resized_to(file) }
     prove every file in b_found.files { b.is_resized_to(file) }
     other_names_give_other_paths(a, a_found.files, b, b_found.files)

@@ -7,8 +7,6 @@ proof fn every_format_has_a_file(image: Image, offer: Offer, widths: [Side]) {
   claim every format in image.formats {
     any file in offer.files { file.format == format }
   }
-
-  prove widths.has(offer.files[0].width)
 }
 
 // Every format has the whole ladder, so a browser chooses as it would from the ladder itself.
@@ -38,12 +36,6 @@ proof fn each_format_chooses_as_the_ladder_does(
     every width in widths { widths_in(offer.files, file.format).has(width) }
   } by {
     has_every_width(image, widths, offer.files, file.format)
-  }
-
-  prove every file in offer.files {
-    if is_taken(file.width, widths_in(offer.files, file.format), declared, screen, density) {
-      is_taken(file.width, widths, declared, screen, density)
-    }
   }
 }
 

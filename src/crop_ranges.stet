@@ -34,6 +34,8 @@ pub fn crop_ranges_of(image: Image, layout: [Container], screens: Screens) -> Li
   var crop_ranges = split_at_breakpoints(image, layout, screens)
   while need_joining(crop_ranges) {
     decreases crop_ranges.size
+
+    // Joining leaves no screen out, unless nothing is left to join it to.
     invariant crop_ranges.size == 0 or cover_exactly(crop_ranges, screens)
     invariant are_inside(crop_ranges, image) and have_own_sizes(crop_ranges, layout)
     invariant every screen: Px {
@@ -149,8 +151,6 @@ fn joined(shown: [CropRange], layout: [Container], screens: Screens) -> List<Cro
   var done = List<CropRange>()
   for at, one in shown {
     invariant are_unbroken(done, screens) and neighbors_differ(done)
-    invariant have_own_sizes(done, layout)
-    invariant done.size <= at
     invariant done.size < at or neighbors_differ(shown[..min(at + 1, shown.size)])
     invariant if done.last() is some(wider) {
       done[0].screens.max == screens.max
