@@ -31,6 +31,8 @@ pub fn Ladder.widths(self, sizes: Sizes, source_width: Side) -> List<Side> {
     }
   }
 
+  if not sizes.is_ever_above_zero() { return [] }
+
   // No format is involved, so only the source's width limits the rounding.
   @widths_within(sizes, source_width, max_width: longest_side)
 }
@@ -45,15 +47,12 @@ internal fn Ladder.widths_within(
   region_width: Side,
   max_width: Size,
 ) -> List<Side> {
+  proved require sizes.is_ever_above_zero()
   claim @is_fit_for(result, sizes, region_width, max_width)
 
   // Whatever the step, a file is over the maximum only if a screen needs one that is.
-  claim if sizes.is_ever_above_zero() {
-    (every width in result { width <= max_width })
-      == needs_at_most(max_width, sizes, @densities, region_width)
-  }
-
-  if not sizes.is_ever_above_zero() { return [] }
+  claim (every width in result { width <= max_width })
+    == needs_at_most(max_width, sizes, @densities, region_width)
 
   needs = @needs(sizes, region_width)
   var widths = List<Side>(), limit: Size = region_width

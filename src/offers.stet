@@ -34,6 +34,7 @@ pub fn offers_of(image: Image, layout: [Container], screens: Screens, ladder: La
   claim if succeeds {
     every offer in result {
       offer.crop_range.sizes == Sizes(layout, offer.crop_range.screens)
+        and offer.crop_range.sizes.is_ever_above_zero()
         and offer.crop_range.sizes.follows(layout, offer.crop_range.screens)
         and offer.media_text == offer.crop_range.screens.condition()
         and offer.sizes_text == offer.crop_range.sizes.text()
@@ -87,14 +88,14 @@ fn offer_of(image: Image, take crop_range: CropRange, ladder: Ladder) -> Offer f
 
 // Returns the widths of a crop range's files, which are the same in every format.
 pub fn widths_of(image: Image, crop_range: CropRange, ladder: Ladder) -> List<Side> {
+  proved require crop_range.sizes.is_ever_above_zero()
+
   spec region = crop_range.region
-  claim (result.size > 0) == crop_range.sizes.is_ever_above_zero()
+  claim result.size > 0
 
   // Rounding never takes a file past a format's limit.
-  claim if result.size > 0 {
-    image.can_be_offered_at(region, result)
-      == image.can_be_offered_at(region, widest_needs(crop_range, ladder.densities))
-  }
+  claim image.can_be_offered_at(region, result)
+    == image.can_be_offered_at(region, widest_needs(crop_range, ladder.densities))
 
   // Each is a multiple of the step, wherever it can be.
   claim every width in result {
