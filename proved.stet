@@ -253,9 +253,7 @@ pub proof fn a_step_changes_only_files(
   claim if offers_of(image, layout, options.screens, options.ladder) returns a
       and offers_of(image, layout, stepped.screens, stepped.ladder) returns b {
     a.size == b.size and every at, offer in a {
-      offer.crop_range == b[at].crop_range
-        and offer.media_text == b[at].media_text
-        and offer.sizes_text == b[at].sizes_text
+      offer.crop_range == b[at].crop_range and offer.sizes_text == b[at].sizes_text
     }
   }
 }

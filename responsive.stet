@@ -6,7 +6,7 @@
 // Three types divide up the screens, and the comments keep their names apart:
 // - A range (`Range`) is the screens under one condition of a `sizes` attribute.
 // - A crop range (`CropRange`) is the screens that show one region of the source.
-// - An offer (`Offer`, in src/offers.stet) is a crop range with its files and attributes.
+// - An offer (`Offer`, in src/offers.stet) is a crop range with its files and `sizes` text.
 
 pub module
 

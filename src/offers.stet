@@ -13,7 +13,6 @@ import ./sizes { Sizes }
 // What the markup says of one crop range.
 pub data Offer {
   crop_range: CropRange,
-  media_text: Text,
   sizes_text: Text,
   files: List<File>,  // by format, and then narrowest first
 }
@@ -36,7 +35,6 @@ pub fn offers_of(image: Image, layout: [Container], screens: Screens, ladder: La
       offer.crop_range.sizes == Sizes(layout, offer.crop_range.screens)
         and offer.crop_range.sizes.is_ever_above_zero()
         and offer.crop_range.sizes.follows(layout, offer.crop_range.screens)
-        and offer.media_text == offer.crop_range.screens.condition()
         and offer.sizes_text == offer.crop_range.sizes.text()
         and offer.has_files_of(image, widths_of(image, offer.crop_range, ladder))
     }
@@ -69,7 +67,6 @@ fn offer_of(image: Image, take crop_range: CropRange, ladder: Ladder) -> Offer f
   claim never fails :never_visible
   claim if succeeds {
     result.crop_range == old crop_range
-      and result.media_text == result.crop_range.screens.condition()
       and result.sizes_text == result.crop_range.sizes.text()
       and result.has_files_of(image, widths_of(image, result.crop_range, ladder))
   }
@@ -78,12 +75,7 @@ fn offer_of(image: Image, take crop_range: CropRange, ladder: Ladder) -> Offer f
   files = image.files_of(crop_range.region, widths)
   prove image.formats.size > 0 and image.formats.has(image.formats[0]) and widths.has(widths[0])
   prove files.size > 0
-  Offer {
-    media_text: crop_range.screens.condition(),
-    sizes_text: crop_range.sizes.text(),
-    crop_range,
-    files,
-  }
+  Offer { sizes_text: crop_range.sizes.text(), crop_range, files }
 }
 
 // Returns the widths of a crop range's files, which are the same in every format.

@@ -57,7 +57,7 @@ pub fn picture_element(offers: [Offer], alt: Str, options: Options) -> Text {
 fn add_wider_elements(edit markup: Text, offer: Offer, base_url: Str) {
   claim markup == old markup + written_elements(wider_children(offer, base_url))
 
-  media_attribute = attribute("media", offer.media_text)
+  media_attribute = attribute("media", offer.crop_range.screens.condition())
   sizes_attribute = attribute("sizes", offer.sizes_text)
   spec expected = wider_children(offer, base_url)
   for at, group in offer.files.chunks_by(file => file.format) {
@@ -66,7 +66,8 @@ fn add_wider_elements(edit markup: Text, offer: Offer, base_url: Str) {
     widest = group[group.size - 1]
     conditions = media_attribute + attribute("type", group[0].format.media_type)
     choices = attribute("srcset", srcset(group, base_url)) + sizes_attribute
-    prove expected[at] == wider_child(group, offer.media_text, offer.sizes_text, base_url)
+    prove expected[at]
+      == wider_child(group, offer.crop_range.screens.condition(), offer.sizes_text, base_url)
     prove written_attributes(expected[at].attributes)
       == conditions + choices + written_attributes(room(widest))
     markup.add("  <source{conditions}{choices}{room_attributes(widest)}>\n")
@@ -163,7 +164,9 @@ spec fn wider_children(offer: Offer, base_url: [u8]) -> [Element] {
 
   offer.files
     .chunks_by(file => file.format)
-    .map(group => wider_child(group, offer.media_text, offer.sizes_text, base_url))
+    .map(
+      group => wider_child(group, offer.crop_range.screens.condition(), offer.sizes_text, base_url)
+    )
 }
 
 spec fn wider_child(group: [File], media: [u8], sizes: [u8], base_url: [u8]) -> Element {
